@@ -1,0 +1,61 @@
+// The cloth, and what each step of the work does to it.
+import ./dyes { Color, Dye, mix }
+import ./stamps { Spot, Stamp }
+
+pub type Step = stamp(Stamp, Spot) | dip(Dye) | boil
+
+pub data Square { spot: Spot, target: Color, color: Color = :white, is_waxed: Bool = false }
+
+pub fn Square.after(self, step: Step) -> Square {
+  match step {
+    :stamp(stamp, middle) => Square { ..self, is_waxed: @is_waxed or stamp.covers(middle, @spot) }
+    :dip(dye) => if @is_waxed { self } else { Square { ..self, color: mix(@color, dye) } }
+    :boil => Square { ..self, is_waxed: false }
+  }
+}
+
+// The squares are in reading order.
+pub type Cloth { pub readonly squares: List<Square> }
+
+// Makes a white, bare cloth that's meant to end up with these rows of colors.
+pub fn Cloth.new(target: [List<Color>]) -> Cloth {
+  var squares = List<Square>()
+  for row, colors in target {
+    for column, color in colors {
+      squares.push(Square { spot: Spot { column, row }, target: color })
+    }
+  }
+
+  Cloth { squares }
+}
+
+pub fn Cloth.after(self, step: Step) -> Cloth {
+  claim result.squares.size == @squares.size
+  claim every at, square in @squares { obeys_rules(square, step, result.squares[at]) }
+
+  Cloth { squares: @squares.map(square => square.after(step)) }
+}
+
+spec fn obeys_rules(was: Square, step: Step, now: Square) -> Bool {
+  wax_protects = if was.is_waxed { now.color == was.color }
+  step_does_its_job = match step {
+    :stamp(stamp, middle) =>
+      now.color == was.color and now.is_waxed == (was.is_waxed or stamp.covers(middle, was.spot))
+    :dip(dye) => now.is_waxed == was.is_waxed and (was.is_waxed or now.color == mix(was.color, dye))
+    :boil => now.color == was.color and not now.is_waxed
+  }
+
+  wax_protects and step_does_its_job and now.spot == was.spot and now.target == was.target
+}
+
+pub fn Cloth.after_all(self, steps: [Step]) -> Cloth {
+  var cloth = self
+  for step in steps { cloth = cloth.after(step) }
+  cloth
+}
+
+pub fn Cloth.has_spot(self, spot: Spot) -> Bool { @squares.any(square => square.spot == spot) }
+
+pub fn Cloth.is_finished(self) -> Bool {
+  @squares.all(square => square.color == square.target and not square.is_waxed)
+}

@@ -1,0 +1,51 @@
+// The wax stamps, and which squares each one covers.
+
+// A place on the cloth, counted from 0 at the top left.
+pub data Spot { column: Size, row: Size }
+
+// A picture has a word for each row, with # for wax. Its sides are odd, so that it has a middle.
+pub table Stamp | picture: Str {
+  cross         | ".#. ### .#."
+  star          | "#.# .#. #.#"
+  bud           | ".#. #.# .#."
+  ring          | "### #.# ###"
+  gem           | "..#.. .#.#. #...# .#.#. ..#.."
+  row           | "#######"
+  column        | "# # # # # # #"
+}
+
+pub fn Stamp.rows(self) -> List<Str> { @picture.words().list() }
+
+// Says whether the stamp puts wax on `spot` when its middle is pressed on `middle`.
+pub fn Stamp.covers(self, middle: Spot, spot: Spot) -> Bool {
+  rows = @rows()
+  row = rows.get(spot.row - middle.row + rows.size / 2) else return false
+  row.get(spot.column - middle.column + row.size / 2) is some('#')
+}
+
+test "every stamp is a rectangle with a middle" {
+  rows = each(Stamp.all).rows()
+  expect rows.size % 2 == 1 and rows[0].size % 2 == 1
+  expect rows.all(row => row.size == rows[0].size)
+}
+
+test "each stamp covers its own shape and nothing else" {
+  stamp = each(Stamp.all)
+  for column in 0..12 {
+    for row in 0..12 {
+      across = (column - 5).abs()
+      down = (row - 6).abs()
+      is_covered = match stamp {
+        :cross => across + down <= 1
+        :star => across == down and across <= 1
+        :bud => across + down == 1
+        :ring => max(across, down) == 1
+        :gem => across + down == 2
+        :row => down == 0 and across <= 3
+        :column => across == 0 and down <= 3
+      }
+
+      expect stamp.covers(Spot { column: 5, row: 6 }, Spot { column, row }) == is_covered
+    }
+  }
+}
