@@ -14,6 +14,13 @@ pub fn Square.after(self, step: Step) -> Square {
   }
 }
 
+pub spec fn square_after_all(square: Square, steps: [Step]) -> Square {
+  claim result.spot == square.spot and result.target == square.target
+
+  last = steps.last() else return square
+  square_after_all(square, steps[..steps.size - 1]).after(last)
+}
+
 // The squares are in reading order.
 pub type Cloth { pub readonly squares: List<Square> }
 
@@ -49,8 +56,19 @@ spec fn obeys_rules(was: Square, step: Step, now: Square) -> Bool {
 }
 
 pub fn Cloth.after_all(self, steps: [Step]) -> Cloth {
+  claim result.squares.size == @squares.size
+  claim every at, square in @squares { result.squares[at] == square_after_all(square, steps) }
+
   var cloth = self
-  for step in steps { cloth = cloth.after(step) }
+  for done, step in steps {
+    invariant cloth.squares.size == @squares.size
+    invariant every at, square in @squares {
+      cloth.squares[at] == square_after_all(square, steps[..done])
+    }
+
+    cloth = cloth.after(step)
+  }
+
   cloth
 }
 

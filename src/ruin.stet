@@ -1,0 +1,54 @@
+// Decides which squares can no longer reach their target.
+import ./cloth { Square, Step, square_after_all }
+import ./dyes { Color, Dye, holds, mix }
+
+// Wax makes no difference here, since it can always be boiled off.
+pub fn is_ruined(square: Square, available: [Dye]) -> Bool {
+  claim result == not can_become(square.color, square.target, available)
+
+  // Dye never comes out, so the best that can be done is a bath in each dye that the target has.
+  var color = square.color
+  for at, dye in available {
+    invariant every other: Dye {
+      holds(color, other)
+        == (holds(square.color, other)
+          or (holds(square.target, other) and available[..at].has(other)))
+    }
+
+    if mix(square.target, dye) == square.target { color = mix(color, dye) }
+  }
+
+  color != square.target
+}
+
+// The color has no dye that the target lacks, and each dye that it still needs is available.
+pub spec fn can_become(color: Color, target: Color, available: [Dye]) -> Bool {
+  every dye: Dye {
+    if holds(color, dye) {
+      holds(target, dye)
+    } else {
+      not holds(target, dye) or available.has(dye)
+    }
+  }
+}
+
+pub spec fn dips_only_in(steps: [Step], available: [Dye]) -> Bool {
+  every step in steps {
+    if step is :dip(dye) { available.has(dye) }
+  }
+}
+
+// The player is never told to give up on a square that could be saved, by any steps at all.
+pub proof fn flagged_square_is_lost(square: Square, available: [Dye], steps: [Step]) {
+  require is_ruined(square, available), dips_only_in(steps, available)
+  claim square_after_all(square, steps).color != square.target
+
+  stays_ruined(square, available, steps)
+}
+
+proof fn stays_ruined(square: Square, available: [Dye], steps: [Step]) {
+  require not can_become(square.color, square.target, available), dips_only_in(steps, available)
+  claim not can_become(square_after_all(square, steps).color, square.target, available)
+
+  if steps.size > 0 { stays_ruined(square, available, steps[..steps.size - 1]) }
+}
