@@ -26,6 +26,8 @@ pub type Cloth { pub readonly squares: List<Square> }
 
 // Makes a white, bare cloth that's meant to end up with these rows of colors.
 pub fn Cloth.new(target: [List<Color>]) -> Cloth {
+  claim every square in result.squares { square.color == :white and not square.is_waxed }
+
   var squares = List<Square>()
   for row, colors in target {
     for column, color in colors {
