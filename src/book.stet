@@ -79,7 +79,7 @@ pub const pages: List<Page> = [
   ),
   page(
     "Peacock",
-    "Stamps may overlap, and a shape needn't be made by its own stamp.",
+    "Stamps may overlap, and you may not need every stamp that you are given.",
     Tools { stamps: [:star, :gem], dyes: [:yellow, :blue] },
     """
       GGBGBGG
@@ -90,7 +90,7 @@ pub const pages: List<Page> = [
       GBG.GBG
       GGBGBGG
       """,
-    "gem d4, blue, star d4, gem a1, gem g1, gem a7, gem g7, yellow, boil",
+    "gem d4, blue, gem a1, gem g1, gem c5, gem e5, yellow, boil",
   ),
   page(
     "Sunburst",
