@@ -1,11 +1,45 @@
-// Turns the game into lines of text.
+// Puts the game into words.
 import unicode
+import ./attempt { Attempt }
+import ./board
+import ./cloth { Square }
 import ./dyes { Color, Dye, mix }
+import ./notation
+import ./pattern { Refusal, Tools }
 
-// Shows what each of these dyes does to each color.
+pub const welcome = """
+  WAX BEFORE DYE
+  Make your cloth match the target. Wax keeps dye off a square, a bath colors
+  every bare square, and a boil strips all the wax. Type help for the commands.
+
+  """
+
+pub const help = """
+  Steps, each of which counts toward par:
+    stamp cross c3   wax a shape, with its middle (@ or o) on that square
+    dip blue         dye every bare square, as the chart says
+    boil             strip all the wax
+  "stamp" and "dip" may be left out. Finish with the right colors and no wax.
+
+  These are free:
+    undo, restart    take back one step, or all of them
+    look, chart      show the cloth again, or how the dyes combine
+    help, quit
+
+  On the cloth, [Y] is a waxed yellow square, and Y! is ruined: no dye here can
+  bring it to its target. A dot is white, and K is black.
+
+  """
+
+// Shows what each of these dyes does to each color that they can make.
 pub fn chart(baths: [Dye]) -> Text {
+  var colors: List<Color> = [:white]
+  for dye in baths {
+    for color in copy colors { colors.push_unique(mix(color, dye)) }
+  }
+
   var rows: List<List<Text>> = [["A bare square"] + baths.map(dye => "in {dye.name}")]
-  for color in Color.all {
+  for color in Color.all.filter(color => colors.has(color)) {
     rows.push([label(color)] + baths.map(dye => label(mix(color, dye))))
   }
 
@@ -13,3 +47,49 @@ pub fn chart(baths: [Dye]) -> Text {
 }
 
 fn label(color: Color) -> Text { "{color.letter} {color.name}" }
+
+// The board, and under it how the work stands.
+pub fn progress(attempt: Attempt) -> Text { "{board.draw(attempt)}\n{verdict(attempt)}" }
+
+fn verdict(attempt: Attempt) -> Text {
+  cloth = attempt.cloth()
+  steps = attempt.steps.size
+  par = attempt.pattern.par()
+  if cloth.is_finished() {
+    praise = if steps <= par { "It can't be done in fewer!" } else { "It can be done in {par}." }
+    return "Finished in {steps} steps. {praise}\n"
+  }
+
+  var text = "Steps: {steps} (par {par}). Dyes: {dye_names(attempt.pattern.tools)}.\n"
+  ruined = attempt.ruined_squares()
+  if not ruined.is_empty() {
+    text.add(ruin_report(ruined))
+  } else if cloth.squares.all(square => square.color == square.target) {
+    text.add("Every color is right. Boil off the wax to finish.\n")
+  }
+
+  text
+}
+
+// Has a line for each kind of mistake. The board marks every square, so a line only names a few.
+fn ruin_report(ruined: [Square]) -> Text {
+  var report = ""
+  for (color, target), squares in ruined.group_by(square => (square.color, square.target)) {
+    named = squares.first_items(8).map(square => notation.spot_name(square.spot))
+    more = if squares.size > named.size { " and {squares.size - named.size} more" } else { "" }
+    report.add("Ruined, as {color.name} can't become {target.name}: {named.join(" ")}{more}\n")
+  }
+
+  report + "Type undo to go back a step, or restart.\n"
+}
+
+pub fn refusal(reason: Refusal, tools: Tools) -> Text {
+  match reason {
+    :no_such_stamp(stamp) => "This pattern has no {stamp.name} stamp. Stamps: {tools.stamps.map(each => each.name).join(", ")}.\n"
+    :no_such_dye(dye) => "This pattern has no {dye.name} dye. Dyes: {dye_names(tools)}.\n"
+    :off_the_cloth(spot) =>
+      "{notation.spot_name(spot)} isn't on the cloth, and a stamp's middle has to be.\n"
+  }
+}
+
+fn dye_names(tools: Tools) -> Text { tools.dyes.map(dye => dye.name).join(", ") }

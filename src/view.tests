@@ -11,3 +11,13 @@ test "the chart has a row for each color and a column for each dye" {
     "K black        K black    K black   K black",
   ]
 }
+
+test "a pattern's chart leaves out the colors that its dyes can't make" {
+  expect chart([:red, :blue]).lines() == [
+    "A bare square  in red    in blue",
+    ". white        R red     B blue",
+    "R red          R red     P purple",
+    "B blue         P purple  B blue",
+    "P purple       P purple  P purple",
+  ]
+}

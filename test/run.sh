@@ -1,6 +1,15 @@
 #!/bin/sh
-# Tries the built program, $PROGRAM. It runs in an empty folder.
+# Plays the built program, $PROGRAM. It runs in an empty folder.
 set -e
 
-"$PROGRAM" > out
-grep -q 'G green' out
+printf 'stamp cross c3\ndip blue\nboil\n' | "$PROGRAM" > out
+grep -q 'Finished in 3 steps' out
+
+# Neither bytes that aren't text nor a line of 10 MB ends the game.
+{
+  printf '\377\000\033[2J\n'
+  head -c 10000000 /dev/zero | tr '\0' x
+  printf '\nblue\n'
+} | "$PROGRAM" > out
+test "$(grep -c "I don't know that command" out)" = 2
+grep -q "Ruined, as blue can't become white: c2 b3 c3 d3 c4" out

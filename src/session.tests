@@ -1,0 +1,68 @@
+// Plays the lines, which have commas between them, and returns the answer to the last.
+fn Session.play(edit self, lines: Str) -> Text {
+  var last = ""
+  for line in lines.split(',') { last = @answer(line) else panic("the game ended") }
+  last
+}
+
+fn last_answer(lines: Str) -> Text {
+  var session = Session()
+  session.play(lines)
+}
+
+test "a step prints the cloth, and says why squares are ruined" {
+  expect last_answer("stamp cross c2, dip blue").lines() == [
+    "Step 2: dip blue",
+    "",
+    "   Target              Your cloth       cross",
+    "   a  b  c  d  e       a  b  c  d  e",
+    "1  B  B  B  B  B    1  B  B [.] B  B      #",
+    "2  B  B  .  B  B    2  B [.][.][.] B    # @ #",
+    "3  B  .  .  .  B    3  B  B![.] B! B      #",
+    "4  B  B  .  B  B    4  B  B  B! B  B",
+    "5  B  B  B  B  B    5  B  B  B  B  B",
+    "",
+    "Steps: 2 (par 3). Dyes: blue.",
+    "Ruined, as blue can't become white: b3 d3 c4",
+    "Type undo to go back a step, or restart.",
+  ]
+}
+
+test "the last boil finishes the cloth, and the steps are set against par" {
+  expect last_answer("cross c3, blue").ends_with("Boil off the wax to finish.\n")
+  expect last_answer("cross c3, blue, boil")
+    .contains("Finished in 3 steps. It can't be done in fewer!")
+  expect last_answer("boil, cross c3, blue, boil")
+    .contains("Finished in 4 steps. It can be done in 3.")
+  expect last_answer("cross c3, blue, boil, blue").starts_with("This cloth is finished.")
+}
+
+test "capitals and spare spaces make no difference" {
+  expect last_answer("  STAMP\tCross  C3 ") == last_answer("cross c3")
+}
+
+test "undo takes back a step, and restart takes back all of them" {
+  expect last_answer("undo") == "There's no step to take back.\n"
+  expect last_answer("cross c3, blue, undo").starts_with("Took back: dip blue\n")
+  expect last_answer("cross c3, blue, undo, look") == last_answer("cross c3, look")
+  expect last_answer("cross c3, blue, boil, restart, look") == last_answer("look")
+}
+
+test "a line that's refused says why" {
+  expect last_answer("red") == "This pattern has no red dye. Dyes: blue.\n"
+  expect last_answer("gem c3") == "This pattern has no gem stamp. Stamps: cross.\n"
+  expect last_answer("cross f1") == "f1 isn't on the cloth, and a stamp's middle has to be.\n"
+  expect last_answer("rinse") == "I don't know that command. Type help for the list.\n"
+}
+
+test "only a step changes the cloth" {
+  line = each("", "help", "chart", "look", "red", "gem c3", "cross f1", "boil c3", "undo twice")
+  expect last_answer("cross c2, {line}, look") == last_answer("cross c2, look")
+}
+
+test "any line gets whole lines back" (lines: List<Text>) {
+  var session = Session()
+  for line in lines {
+    if session.answer(line) is some(text) { expect text.is_empty() or text.ends_with("\n") }
+  }
+}
