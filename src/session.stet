@@ -5,9 +5,14 @@ import ./notation { BadStep }
 import ./pattern { Refusal }
 import ./view
 
-pub type Session { attempt: Attempt }
+// There's an attempt for each page of the book, so turning to another loses no work.
+pub type Session { attempts: List<Attempt>, page: Size = 0 }
 
-pub fn Session.new() -> Session { Session { attempt: Attempt(book.pages[0].pattern) } }
+pub fn Session.new() -> Session {
+  Session { attempts: book.pages.map(page => Attempt(page.pattern)) }
+}
+
+fn Session.attempt(self) -> edit Attempt { @attempts[@page] }
 
 pub fn Session.greeting(self) -> Text { "{view.welcome}\n{@introduction()}" }
 
@@ -20,42 +25,80 @@ pub fn Session.answer(edit self, line: Str) -> Text? {
     ["quit" | "exit"] => none
     ["help" | "?"] => view.help
     ["look"] => @introduction()
-    ["chart"] => view.chart(@attempt.pattern.tools.dyes)
+    ["chart"] => view.chart(@attempt().pattern.tools.dyes)
     ["undo"] => @undo()
     ["restart"] => @restart()
+    ["patterns"] => view.contents(@attempts, @page)
+    ["next"] => @next()
+    ["play", number] if page_numbered(number) is some(page) => @turn_to(page)
+    ["play", ..] => "Name a pattern from 1 to {book.pages.size}, as in: play 2\n"
     else => @take_step(words) catch e {
       match e {
         BadStep(mistake) => "{mistake.message}\n"
-        Refusal(reason) => view.refusal(reason, @attempt.pattern.tools)
+        Refusal(reason) => view.refusal(reason, @attempt().pattern.tools)
       }
     }
   }
 }
 
 fn Session.introduction(self) -> Text {
-  page = book.pages[0]
+  page = book.pages[@page]
   chart = view.chart(page.pattern.tools.dyes)
-  "{page.title}\n{page.advice}\n\n{chart}\n{view.progress(@attempt)}"
+  heading = "Pattern {@page + 1} of {book.pages.size}: {page.title}"
+  "{heading}\n{page.advice}\n\n{chart}\n{view.progress(@attempt())}"
 }
 
 fn Session.take_step(edit self, words: [Str]) -> Text {
   step = notation.parse_step(words)
-  if @attempt.cloth().is_finished() {
-    return "This cloth is finished. Type restart to try it again.\n"
+  if @attempt().cloth().is_finished() {
+    return "This cloth is finished. Type next, or restart to try it again.\n"
   }
 
-  @attempt.take_step(step)
-  @report("Step {@attempt.steps.size}: {notation.step_text(step)}")
+  @attempt().take_step(step)
+  @report("Step {@attempt().steps.size}: {notation.step_text(step)}")
 }
 
 fn Session.undo(edit self) -> Text {
-  step = @attempt.undo() else return "There's no step to take back.\n"
+  step = @attempt().undo() else return "There's no step to take back.\n"
   @report("Took back: {notation.step_text(step)}")
 }
 
 fn Session.restart(edit self) -> Text {
-  @attempt = Attempt(@attempt.pattern)
+  @attempts[@page] = Attempt(book.pages[@page].pattern)
   @report("Here's a fresh cloth.")
 }
 
-fn Session.report(self, headline: Str) -> Text { "{headline}\n\n{view.progress(@attempt)}" }
+fn Session.report(self, headline: Str) -> Text {
+  report = "{headline}\n\n{view.progress(@attempt())}"
+  if @attempt().cloth().is_finished() { report + @what_is_next() } else { report }
+}
+
+fn page_numbered(word: Str) -> Size? {
+  number = try word.parse_digits(10)
+  if 1 <= number <= book.pages.size { number - 1 } else { none }
+}
+
+fn Session.turn_to(edit self, page: Size) -> Text {
+  @page = page
+  @introduction()
+}
+
+// Looks onward from this page, and then from the front of the book.
+fn Session.next_unfinished(self) -> Size? {
+  for ahead in 1..=@attempts.size {
+    page = (@page + ahead) % @attempts.size
+    if not @attempts[page].cloth().is_finished() { return page }
+  }
+
+  none
+}
+
+fn Session.next(edit self) -> Text {
+  page = @next_unfinished() else return view.farewell(@attempts)
+  @turn_to(page)
+}
+
+fn Session.what_is_next(self) -> Text {
+  page = @next_unfinished() else return view.farewell(@attempts)
+  "Type next for {book.pages[page].title}.\n"
+}

@@ -66,3 +66,40 @@ test "any line gets whole lines back" (lines: List<Text>) {
     if session.answer(line) is some(text) { expect text.is_empty() or text.ends_with("\n") }
   }
 }
+
+test "each pattern keeps its work while another is open" {
+  expect last_answer("play 4").starts_with("Pattern 4 of 12: Two Rings\n")
+  expect last_answer("cross c2, play 4, ring a1, restart, play 1") == last_answer("cross c2, look")
+}
+
+test "play takes the number of a pattern" {
+  number = each("", "0", "13", "-1", "two", "2 3", "99999999999999999999")
+  expect last_answer("play {number}") == "Name a pattern from 1 to 12, as in: play 2\n"
+}
+
+test "next skips what's finished, and goes round to the front" {
+  expect last_answer("cross c3, blue, boil").ends_with("Type next for Marigold.\n")
+  expect last_answer("play 12, next").starts_with("Pattern 1 of 12")
+  expect last_answer("cross c3, blue, boil, play 12, next").starts_with("Pattern 2 of 12")
+}
+
+test "the list of patterns says how far each is" {
+  expect last_answer("cross c3, blue, boil, next, bud c3, patterns").lines()[..3] == [
+    "  1  Jasmine       par 3   finished in 3",
+    "> 2  Marigold      par 5   begun",
+    "  3  Amethyst      par 8",
+  ]
+}
+
+test "the whole book can be played through, within 80 columns" {
+  var session = Session()
+  var printed = session.greeting() + session.play("help") + session.play("boil")
+  for page in book.pages {
+    for step in page.pattern.recipe { printed += session.play(notation.step_text(step)) }
+    printed += session.play("next")
+  }
+
+  expect printed.count("Finished in") == 12 and not printed.contains("Ruined")
+  expect printed.ends_with("You've made all 12 patterns, 11 of them at par. Well done!\n".repeat(2))
+  expect printed.lines().all(line => line.size <= 80)
+}

@@ -2,6 +2,7 @@
 import unicode
 import ./attempt { Attempt }
 import ./board
+import ./book
 import ./cloth { Square }
 import ./dyes { Color, Dye, mix }
 import ./notation
@@ -24,6 +25,8 @@ pub const help = """
   These are free:
     undo, restart    take back one step, or all of them
     look, chart      show the cloth again, or how the dyes combine
+    patterns         list the patterns, and how far you are with each
+    next, play 5     go to the next unfinished pattern, or to that one
     help, quit
 
   On the cloth, [Y] is a waxed yellow square, and Y! is ruined: no dye here can
@@ -93,3 +96,25 @@ pub fn refusal(reason: Refusal, tools: Tools) -> Text {
 }
 
 fn dye_names(tools: Tools) -> Text { tools.dyes.map(dye => dye.name).join(", ") }
+
+// Lists the book's patterns, given the attempt at each.
+pub fn contents(attempts: [Attempt], open_page: Size) -> Text {
+  var rows = List<List<Text>>()
+  for page, attempt in attempts {
+    pointer = if page == open_page { "> " } else { "" }
+    title = book.pages[page].title
+    rows.push(["{pointer}{page + 1}", title, "par {attempt.pattern.par()}", standing(attempt)])
+  }
+
+  unicode.format_table(rows, [:right])
+}
+
+fn standing(attempt: Attempt) -> Text {
+  if attempt.steps.is_empty() { return "" }
+  if attempt.cloth().is_finished() { "finished in {attempt.steps.size}" } else { "begun" }
+}
+
+pub fn farewell(attempts: [Attempt]) -> Text {
+  at_par = attempts.count(attempt => attempt.steps.size <= attempt.pattern.par())
+  "You've made all {attempts.size} patterns, {at_par} of them at par. Well done!\n"
+}
