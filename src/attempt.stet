@@ -1,6 +1,7 @@
 // One player's work on one pattern.
-import ./cloth { Cloth, Square, Step }
-import ./pattern { Pattern, allows }
+import ./cloth { Cloth, Square, Step, square_after_all }
+import ./dyes { Dye, holds }
+import ./pattern { Pattern, allows, finishes }
 import ./ruin
 
 pub type Attempt { pub readonly pattern: Pattern, pub readonly steps: List<Step> }
@@ -40,5 +41,41 @@ pub fn Attempt.is_ruined(self, square: Square) -> Bool {
 }
 
 pub fn Attempt.ruined_squares(self) -> List<Square> {
+  claim every square in result { @is_ruined(square) }
+  claim every square in @cloth().squares {
+    if @is_ruined(square) { result.has(square) }
+  }
+
   @cloth().squares.filter(square => @is_ruined(square))
+}
+
+// There are no hidden dead ends. While no square is flagged, a boil and then the pattern's recipe
+// will finish the cloth, whatever the player has done so far.
+pub proof fn unflagged_cloth_can_be_finished(attempt: Attempt) {
+  require attempt.ruined_squares().is_empty()
+
+  claim finishes(attempt.cloth().after(:boil), attempt.pattern.recipe)
+
+  spec blank = attempt.pattern.blank.squares
+  spec boiled = attempt.cloth().after(:boil).squares
+  prove every at in 0..blank.size {
+    square_after_all(boiled[at], attempt.pattern.recipe)
+      == square_after_all(blank[at], attempt.pattern.recipe)
+  } by {
+    prove not attempt.is_ruined(attempt.cloth().squares[at])
+    old_dye_only_adds(boiled[at], blank[at], attempt.pattern.recipe)
+  }
+}
+
+// The same steps do the same to a dyed square as to a white one, apart from the dye that it had.
+proof fn old_dye_only_adds(dyed: Square, white: Square, steps: [Step]) {
+  require white == Square { ..dyed, color: :white }
+
+  claim square_after_all(dyed, steps).is_waxed == square_after_all(white, steps).is_waxed
+  claim every dye: Dye {
+    holds(square_after_all(dyed, steps).color, dye)
+      == (holds(dyed.color, dye) or holds(square_after_all(white, steps).color, dye))
+  }
+
+  if steps.size > 0 { old_dye_only_adds(dyed, white, steps[..steps.size - 1]) }
 }
