@@ -1,3 +1,4 @@
+import ./attempt { Attempt }
 import ./solver
 
 expect pages.size == 12
@@ -11,6 +12,5 @@ test "every pattern is a rectangle with some dye in it" {
 
 test "par is the fewest steps that can make the pattern" {
   pattern = pages[each(0..pages.size)].pattern
-  expect solver.can_be_made_in(pattern, pattern.par())
-  expect not solver.can_be_made_in(pattern, pattern.par() - 1)
+  expect solver.shortest_finish(Attempt(pattern)).map(steps => steps.size) == pattern.par()
 }
