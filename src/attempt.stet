@@ -49,6 +49,17 @@ pub fn Attempt.ruined_squares(self) -> List<Square> {
   @cloth().squares.filter(square => @is_ruined(square))
 }
 
+// Counts the steps that have to be taken back before no square is ruined.
+pub fn Attempt.steps_since_ruin(self) -> Size {
+  var cloth = @pattern.blank
+  for at, step in @steps {
+    cloth = cloth.after(step)
+    if cloth.squares.any(square => @is_ruined(square)) { return @steps.size - at }
+  }
+
+  0
+}
+
 // There are no hidden dead ends. While no square is flagged, a boil and then the pattern's recipe
 // will finish the cloth, whatever the player has done so far.
 pub proof fn unflagged_cloth_can_be_finished(attempt: Attempt) {

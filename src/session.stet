@@ -3,7 +3,10 @@ import ./attempt { Attempt }
 import ./book
 import ./notation { BadStep }
 import ./pattern { Refusal }
+import ./solver
 import ./view
+
+const already_finished = "This cloth is finished. Type next, or restart to try it again.\n"
 
 // There's an attempt for each page of the book, so turning to another loses no work.
 pub type Session { attempts: List<Attempt>, page: Size = 0 }
@@ -26,6 +29,7 @@ pub fn Session.answer(edit self, line: Str) -> Text? {
     ["help" | "?"] => view.help
     ["look"] => @introduction()
     ["chart"] => view.chart(@attempt().pattern.tools.dyes)
+    ["hint"] => @hint()
     ["undo"] => @undo()
     ["restart"] => @restart()
     ["patterns"] => view.contents(@attempts, @page)
@@ -50,12 +54,21 @@ fn Session.introduction(self) -> Text {
 
 fn Session.take_step(edit self, words: [Str]) -> Text {
   step = notation.parse_step(words)
-  if @attempt().cloth().is_finished() {
-    return "This cloth is finished. Type next, or restart to try it again.\n"
-  }
+  if @attempt().cloth().is_finished() { return already_finished }
 
   @attempt().take_step(step)
   @report("Step {@attempt().steps.size}: {notation.step_text(step)}")
+}
+
+fn Session.hint(self) -> Text {
+  steps = solver.shortest_finish(@attempt()) else {
+    count = @attempt().steps_since_ruin().with_noun("step", "steps")
+    return "Dye doesn't come out. Undo {count} to save this cloth, or restart.\n"
+  }
+
+  first = steps.first() else return already_finished
+  count = steps.size.with_noun("more step", "more steps")
+  "It can be finished in {count}. Try: {notation.step_text(first)}\n"
 }
 
 fn Session.undo(edit self) -> Text {

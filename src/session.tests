@@ -56,7 +56,8 @@ test "a line that's refused says why" {
 }
 
 test "only a step changes the cloth" {
-  line = each("", "help", "chart", "look", "red", "gem c3", "cross f1", "boil c3", "undo twice")
+  line =
+    each("", "help", "hint", "chart", "look", "red", "gem c3", "cross f1", "boil c3", "undo twice")
   expect last_answer("cross c2, {line}, look") == last_answer("cross c2, look")
 }
 
@@ -102,4 +103,27 @@ test "the whole book can be played through, within 80 columns" {
   expect printed.count("Finished in") == 12 and not printed.contains("Ruined")
   expect printed.ends_with("You've made all 12 patterns, 11 of them at par. Well done!\n".repeat(2))
   expect printed.lines().all(line => line.size <= 80)
+}
+
+test "a hint starts from the cloth as it is" {
+  expect last_answer("hint") == "It can be finished in 3 more steps. Try: stamp cross c3\n"
+  expect last_answer("cross c2, hint") == "It can be finished in 4 more steps. Try: boil\n"
+  expect last_answer("cross c3, blue, hint") == "It can be finished in 1 more step. Try: boil\n"
+  expect last_answer("cross c3, blue, boil, hint") == already_finished
+}
+
+test "a hint for a ruined cloth says how far to go back" {
+  expect last_answer("cross c2, blue, hint").contains("Undo 1 step to")
+  expect last_answer("cross c2, blue, boil, blue, hint").contains("Undo 3 steps to")
+}
+
+test "typing each hint makes every pattern at par" {
+  page = each(0..book.pages.size)
+  var session = Session(), last = session.play("play {page + 1}")
+  for _ in 0..book.pages[page].pattern.par() {
+    (_, step) = session.play("hint").cut_text("Try: ")
+    last = session.play(step else panic("there was no hint"))
+  }
+
+  expect last.contains("It can't be done in fewer!")
 }

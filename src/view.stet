@@ -24,6 +24,7 @@ pub const help = """
 
   These are free:
     undo, restart    take back one step, or all of them
+    hint             suggest the next step of a shortest way to finish
     look, chart      show the cloth again, or how the dyes combine
     patterns         list the patterns, and how far you are with each
     next, play 5     go to the next unfinished pattern, or to that one
