@@ -83,27 +83,39 @@ fn Search.finish(edit self, wax: Squares, needs: Needs, limit: Int) -> List<Step
   if limit < 0 { return none }
   if wax == 0 and needs.all(needed => needed == 0) { return [] }
   if @dead_ends.get((wax, needs)) is some(too_few) and limit <= too_few { return none }
-  if not @may_be_enough(wax, needs, limit) { return none }
 
-  for at, needed in needs {
-    if (needed & ~wax) == 0 { continue }
-    bath = @baths[at]
-    exposed = bath.keep_out & ~wax
-    if exposed == 0 {
-      var still_needs = copy needs
-      still_needs[at] = needed & wax
-      if @finish(wax, still_needs, limit - 1) is some(rest) { return [Step.dip(bath.dye)] + rest }
-    } else {
-      for press in @presses_on_first(exposed) {
-        if @finish(wax | press.covered, needs, limit - 1) is some(rest) {
-          return [press.step] + rest
-        }
-      }
-    }
+  for at in 0..needs.size {
+    if @finish_by_bath(at, wax, needs, limit) is some(steps) { return steps }
   }
 
   if wax != 0 and @finish(0, needs, limit - 1) is some(rest) { return [Step.boil] + rest }
   @dead_ends[(wax, needs)] = limit
+  none
+}
+
+// Like `finish`, but only tries the ways that begin by waxing for this bath and then taking it.
+fn Search.finish_by_bath(
+  edit self,
+  at: Size,
+  wax: Squares,
+  needs: Needs,
+  limit: Int,
+) -> List<Step>? {
+  if (needs[at] & ~wax) == 0 or not @may_be_enough(wax, needs, limit) { return none }
+
+  exposed = @baths[at].keep_out & ~wax
+  if exposed == 0 {
+    var still_needs = copy needs
+    still_needs[at] &= wax
+    rest = try @finish(wax, still_needs, limit - 1)
+    return [Step.dip(@baths[at].dye)] + rest
+  }
+
+  for press in @presses_on_first(exposed) {
+    rest = @finish_by_bath(at, wax | press.covered, needs, limit - 1) else continue
+    return [press.step] + rest
+  }
+
   none
 }
 
