@@ -4,18 +4,25 @@ import ./dyes { Dye, holds }
 import ./pattern { Pattern, allows, finishes }
 import ./ruin
 
-pub type Attempt { pub readonly pattern: Pattern, pub readonly steps: List<Step> }
+pub type Attempt {
+  pub readonly pattern: Pattern,
+  pub readonly steps: List<Step>,
+  pub readonly cloth: Cloth,
+}
   // The player only ever uses the tools that are given.
   claim every step in @steps { allows(@pattern.tools, @pattern.blank, step) }
+
+  // The cloth is exactly what those steps make of a blank one, even after an undo.
+  claim @cloth.squares.size == @pattern.blank.squares.size
+  claim every at, square in @pattern.blank.squares {
+    @cloth.squares[at] == square_after_all(square, @steps)
+  }
 
 pub fn Attempt.new(take pattern: Pattern) -> Attempt {
   claim result.pattern == old pattern and result.steps.is_empty()
 
-  Attempt { pattern, steps: [] }
+  Attempt { cloth: pattern.blank, pattern, steps: [] }
 }
-
-// The cloth is worked out from the steps, so it can't disagree with them after an undo.
-pub fn Attempt.cloth(self) -> Cloth { @pattern.blank.after_all(@steps) }
 
 // Fails with a pattern.Refusal.
 pub fn Attempt.take_step(edit self, step: Step) {
@@ -25,6 +32,7 @@ pub fn Attempt.take_step(edit self, step: Step) {
 
   if @pattern.tools.refusal(@pattern.blank, step) is some(reason) { fail reason }
   @steps.push(step)
+  @cloth = @cloth.after(step)
 }
 
 // Takes back the last step and returns it, or returns none if there isn't one.
@@ -33,7 +41,9 @@ pub fn Attempt.undo(edit self) -> Step? {
   claim (result is none) == (old @steps).is_empty()
   claim @pattern == old @pattern
 
-  @steps.pop()
+  step = try @steps.pop()
+  @cloth = @pattern.blank.after_all(@steps)
+  step
 }
 
 pub fn Attempt.is_ruined(self, square: Square) -> Bool {
@@ -42,11 +52,11 @@ pub fn Attempt.is_ruined(self, square: Square) -> Bool {
 
 pub fn Attempt.ruined_squares(self) -> List<Square> {
   claim every square in result { @is_ruined(square) }
-  claim every square in @cloth().squares {
+  claim every square in @cloth.squares {
     if @is_ruined(square) { result.has(square) }
   }
 
-  @cloth().squares.filter(square => @is_ruined(square))
+  @cloth.squares.filter(square => @is_ruined(square))
 }
 
 // Counts the steps that have to be taken back before no square is ruined.
@@ -65,15 +75,15 @@ pub fn Attempt.steps_since_ruin(self) -> Size {
 pub proof fn unflagged_cloth_can_be_finished(attempt: Attempt) {
   require attempt.ruined_squares().is_empty()
 
-  claim finishes(attempt.cloth().after(:boil), attempt.pattern.recipe)
+  claim finishes(attempt.cloth.after(:boil), attempt.pattern.recipe)
 
   spec blank = attempt.pattern.blank.squares
-  spec boiled = attempt.cloth().after(:boil).squares
+  spec boiled = attempt.cloth.after(:boil).squares
   prove every at in 0..blank.size {
     square_after_all(boiled[at], attempt.pattern.recipe)
       == square_after_all(blank[at], attempt.pattern.recipe)
   } by {
-    prove not attempt.is_ruined(attempt.cloth().squares[at])
+    prove not attempt.is_ruined(attempt.cloth.squares[at])
     old_dye_only_adds(boiled[at], blank[at], attempt.pattern.recipe)
   }
 }

@@ -13,12 +13,12 @@ test "every pattern's recipe is accepted, ruins nothing and finishes on its last
   pattern = book.pages[each(0..book.pages.size)].pattern
   var attempt = Attempt(pattern)
   for next in pattern.recipe {
-    expect not attempt.cloth().is_finished()
+    expect not attempt.cloth.is_finished()
     attempt.take_step(next)
     expect attempt.ruined_squares().is_empty()
   }
 
-  expect attempt.cloth().is_finished()
+  expect attempt.cloth.is_finished()
 }
 
 test "a step needs the given tools and a square on the cloth" {
@@ -31,7 +31,7 @@ test "a step needs the given tools and a square on the cloth" {
 
 test "a misplaced stamp ruins nothing until the bath, and undo takes the bath back" {
   var attempt = jasmine_after(["cross c2"])
-  before = attempt.cloth()
+  before = attempt.cloth
   expect attempt.ruined_squares().is_empty()
 
   attempt.take_step(:dip(:blue))
@@ -39,7 +39,7 @@ test "a misplaced stamp ruins nothing until the bath, and undo takes the bath ba
     == ["b3", "d3", "c4"]
 
   expect attempt.undo() == :dip(:blue)
-  expect attempt.cloth().squares == before.squares
+  expect attempt.cloth.squares == before.squares
 }
 
 test "there's nothing to undo at the start" {

@@ -10,7 +10,7 @@ const cell_width = 3
 data Panel { width: Size, lines: List<Text> }
 
 pub fn draw(attempt: Attempt) -> Text {
-  squares = attempt.cloth().squares
+  squares = attempt.cloth.squares
   panels: List<Panel> = [
     grid("Target", squares, square => " {square.target.letter} "),
     grid("Your cloth", squares, square => cell(square, attempt.is_ruined(square))),

@@ -54,7 +54,7 @@ fn Session.introduction(self) -> Text {
 
 fn Session.take_step(edit self, words: [Str]) -> Text {
   step = notation.parse_step(words)
-  if @attempt().cloth().is_finished() { return already_finished }
+  if @attempt().cloth.is_finished() { return already_finished }
 
   @attempt().take_step(step)
   @report("Step {@attempt().steps.size}: {notation.step_text(step)}")
@@ -83,7 +83,7 @@ fn Session.restart(edit self) -> Text {
 
 fn Session.report(self, headline: Str) -> Text {
   report = "{headline}\n\n{view.progress(@attempt())}"
-  if @attempt().cloth().is_finished() { report + @what_is_next() } else { report }
+  if @attempt().cloth.is_finished() { report + @what_is_next() } else { report }
 }
 
 fn page_numbered(word: Str) -> Size? {
@@ -100,7 +100,7 @@ fn Session.turn_to(edit self, page: Size) -> Text {
 fn Session.next_unfinished(self) -> Size? {
   for ahead in 1..=@attempts.size {
     page = (@page + ahead) % @attempts.size
-    if not @attempts[page].cloth().is_finished() { return page }
+    if not @attempts[page].cloth.is_finished() { return page }
   }
 
   none

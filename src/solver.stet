@@ -24,7 +24,7 @@ type Search {
 pub fn shortest_finish(attempt: Attempt) -> List<Step>? {
   claim (result is none) == not attempt.ruined_squares().is_empty()
   claim if result is some(steps) {
-    finishes(attempt.cloth(), steps)
+    finishes(attempt.cloth, steps)
       and every step in steps { allows(attempt.pattern.tools, attempt.pattern.blank, step) }
   }
 
@@ -32,7 +32,7 @@ pub fn shortest_finish(attempt: Attempt) -> List<Step>? {
   steps = search_from(attempt)
   pattern = attempt.pattern
   is_allowed = steps.all(step => pattern.tools.refusal(pattern.blank, step) is none)
-  if not (is_allowed and attempt.cloth().after_all(steps).is_finished()) {
+  if not (is_allowed and attempt.cloth.after_all(steps).is_finished()) {
     panic("the search found steps that don't finish the cloth")
   }
 
@@ -40,7 +40,7 @@ pub fn shortest_finish(attempt: Attempt) -> List<Step>? {
 }
 
 fn search_from(attempt: Attempt) -> List<Step> {
-  squares = attempt.cloth().squares
+  squares = attempt.cloth.squares
   tools = attempt.pattern.tools
   presses = tools.stamps.flat_map(stamp => squares.map(middle => Press {
     step: :stamp(stamp, middle.spot),

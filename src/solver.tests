@@ -9,10 +9,10 @@ fn fewest_steps(attempt: Attempt) -> Int? {
   tools = attempt.pattern.tools
   var moves: List<Step> = [Step.boil] + tools.dyes.map(dye => Step.dip(dye))
   for stamp in tools.stamps {
-    for square in attempt.cloth().squares { moves.push(:stamp(stamp, square.spot)) }
+    for square in attempt.cloth.squares { moves.push(:stamp(stamp, square.spot)) }
   }
 
-  var cloths: List<Cloth> = [attempt.cloth()], seen = Set<List<Square>>(), steps = 0
+  var cloths: List<Cloth> = [attempt.cloth], seen = Set<List<Square>>(), steps = 0
   while not cloths.is_empty() {
     if cloths.any(cloth => cloth.is_finished()) { return steps }
     var next = List<Cloth>()
@@ -60,7 +60,7 @@ test "the solver agrees with trying everything, on small cloths" (seed: Int) {
   var rng = random.new(seed)
   var attempt = Attempt(random_pattern(edit rng))
   for _ in 0..rng.below(4) {
-    attempt.take_step(random_step(edit rng, attempt.pattern.tools, attempt.cloth()))
+    attempt.take_step(random_step(edit rng, attempt.pattern.tools, attempt.cloth))
   }
 
   expect shortest_finish(attempt).map(steps => steps.size) == fewest_steps(attempt)
@@ -76,7 +76,7 @@ test "from any start that isn't ruined, each step that it gives leaves one fewer
   }
 
   for _ in 0..rng.below(6) {
-    attempt.take_step(random_step(edit rng, attempt.pattern.tools, attempt.cloth()))
+    attempt.take_step(random_step(edit rng, attempt.pattern.tools, attempt.cloth))
     if not attempt.ruined_squares().is_empty() { _ = attempt.undo() }
   }
 
@@ -88,5 +88,5 @@ test "from any start that isn't ruined, each step that it gives leaves one fewer
     plan = rest
   }
 
-  expect attempt.cloth().is_finished()
+  expect attempt.cloth.is_finished()
 }

@@ -56,7 +56,7 @@ fn label(color: Color) -> Text { "{color.letter} {color.name}" }
 pub fn progress(attempt: Attempt) -> Text { "{board.draw(attempt)}\n{verdict(attempt)}" }
 
 fn verdict(attempt: Attempt) -> Text {
-  cloth = attempt.cloth()
+  cloth = attempt.cloth
   steps = attempt.steps.size
   par = attempt.pattern.par()
   if cloth.is_finished() {
@@ -112,7 +112,7 @@ pub fn contents(attempts: [Attempt], open_page: Size) -> Text {
 
 fn standing(attempt: Attempt) -> Text {
   if attempt.steps.is_empty() { return "" }
-  if attempt.cloth().is_finished() { "finished in {attempt.steps.size}" } else { "begun" }
+  if attempt.cloth.is_finished() { "finished in {attempt.steps.size}" } else { "begun" }
 }
 
 pub fn farewell(attempts: [Attempt]) -> Text {

@@ -13,3 +13,12 @@ grep -q 'Finished in 3 steps' out
 } | "$PROGRAM" > out
 test "$(grep -c "I don't know that command" out)" = 2
 grep -q "Ruined, as blue can't become white: c2 b3 c3 d3 c4" out
+
+# A very long game on the largest cloth doesn't slow down.
+{
+  echo 'play 12'
+  awk 'BEGIN { for (i = 0; i < 10000; i++) print "star d4\nboil" }'
+  printf 'undo\nhint\n'
+} | timeout 60 "$PROGRAM" | tail -n 5 > out
+grep -q 'Steps: 19999 ' out
+grep -q 'It can be finished in 13 more steps' out
