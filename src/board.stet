@@ -1,6 +1,9 @@
 // Draws the target, the cloth and the stamps side by side.
+import colors { ColorSupport }
+import extra/tui { Run, Style }
 import ./attempt { Attempt }
 import ./cloth { Square }
+import ./dyes { Color }
 import ./notation
 import ./stamps { Stamp }
 
@@ -9,21 +12,57 @@ const cell_width = 3
 // Every line of a panel takes up `width` columns.
 data Panel { width: Size, lines: List<Text> }
 
-pub fn draw(attempt: Attempt) -> Text {
+pub fn draw(attempt: Attempt, palette: ColorSupport) -> Text {
   squares = attempt.cloth.squares
   panels: List<Panel> = [
-    grid("Target", squares, square => " {square.target.letter} "),
-    grid("Your cloth", squares, square => cell(square, attempt.is_ruined(square))),
+    grid("Target", squares, square => target_cell(square, palette)),
+    grid("Your cloth", squares, square => cloth_cell(square, attempt.is_ruined(square), palette)),
   ]
 
   side_by_side(panels + attempt.pattern.tools.stamps.map(stamp_panel))
 }
 
+fn target_cell(square: Square, palette: ColorSupport) -> Text {
+  paint(" {square.target.letter} ", paint_for(square.target), palette)
+}
+
 // Brackets mean wax, and ! means ruined. Neither mark depends on the terminal having colors.
-fn cell(square: Square, is_ruined: Bool) -> Text {
-  left = if square.is_waxed { "[" } else { " " }
-  right = if is_ruined { "!" } else if square.is_waxed { "]" } else { " " }
-  "{left}{square.color.letter}{right}"
+fn cloth_cell(square: Square, is_ruined: Bool, palette: ColorSupport) -> Text {
+  (left, right) = if square.is_waxed { ("[", "]") } else { (" ", " ") }
+  start = "{left}{square.color.letter}"
+  if is_ruined {
+    paint(start, paint_for(square.color), palette) + paint("!", ruin_paint, palette)
+  } else {
+    paint(start + right, paint_for(square.color), palette)
+  }
+}
+
+// A background, by its number among a terminal's 256 colors and among its 16. The second is chosen
+// by hand, since the nearest of 16 would be the same for white, yellow and orange.
+data Paint { of_256: u8, of_16: u8, is_light: Bool }
+
+table paint_for(color: Color) -> Paint {
+  :white  => Paint { of_256: 230, of_16: 15, is_light: true }
+  :yellow => Paint { of_256: 220, of_16: 11, is_light: true }
+  :red    => Paint { of_256: 160, of_16: 1, is_light: false }
+  :blue   => Paint { of_256: 26, of_16: 4, is_light: false }
+  :orange => Paint { of_256: 208, of_16: 3, is_light: true }
+  :green  => Paint { of_256: 28, of_16: 2, is_light: false }
+  :purple => Paint { of_256: 91, of_16: 5, is_light: false }
+  :black  => Paint { of_256: 235, of_16: 0, is_light: false }
+}
+
+// No dye makes this pink.
+const ruin_paint = Paint { of_256: 213, of_16: 13, is_light: true }
+
+fn paint(text: Str, ground: Paint, palette: ColorSupport) -> Text {
+  if palette is :plain | :no_color { return text }
+  style = Style {
+    color: :numbered(if ground.is_light { 0 } else { 15 }),
+    background: :numbered(if palette is :ansi16 { ground.of_16 } else { ground.of_256 }),
+  }
+
+  tui.format_runs([Run { text, style }], palette)
 }
 
 fn grid(title: Str, squares: [Square], draw_cell: fn(Square) -> Text) -> Panel {

@@ -7,7 +7,7 @@ fn attempt_at(page: Int, lines: [Str]) -> Attempt {
 }
 
 test "the board marks wax, ruin, both, and each stamp's middle" {
-  expect draw(attempt_at(1, ["star c3", "red", "bud b2"])).lines() == [
+  expect draw(attempt_at(1, ["star c3", "red", "bud b2"]), :plain).lines() == [
     "   Target              Your cloth       star    bud",
     "   a  b  c  d  e       a  b  c  d  e",
     "1  O  O  O  O  O    1  R [R] R  R  R    #   #     #",
@@ -19,5 +19,27 @@ test "the board marks wax, ruin, both, and each stamp's middle" {
 }
 
 test "every board fits in 80 columns" {
-  expect draw(attempt_at(each(0..book.pages.size), [])).lines().all(line => line.size <= 80)
+  expect draw(attempt_at(each(0..book.pages.size), []), :plain).lines().all(line => line.size <= 80)
+}
+
+// Removes each escape sequence, and the spaces that one kept at the end of a line.
+fn without_styles(text: Str) -> List<Text> {
+  text.lines().map(line => {
+    pieces = line.split('\x1b').list()
+    plain = pieces[0] + pieces[1..].map(piece => piece.cut('m').1 else "").join("")
+    "{plain.trim_end()}"
+  })
+}
+
+test "colors change no letter and move nothing" {
+  attempt = attempt_at(5, ["bud d4", "yellow", "red", "gem d4"])
+  colored = draw(attempt, each(:ansi16, :ansi256, :true_color))
+  expect colored != draw(attempt, :plain)
+  expect without_styles(colored) == without_styles(draw(attempt, :plain))
+}
+
+test "no two colors look the same on any terminal that has colors" {
+  palette: ColorSupport = each(:ansi16, :ansi256, :true_color)
+  paints = Color.all.map(paint_for) + [ruin_paint]
+  expect Set.of(paints.map(ground => paint(" ", ground, palette))).size == 9
 }

@@ -1,4 +1,5 @@
 // Answers each line that the player types.
+import colors { ColorSupport }
 import ./attempt { Attempt }
 import ./book
 import ./notation { BadStep }
@@ -9,10 +10,10 @@ import ./view
 const already_finished = "This cloth is finished. Type next, or restart to try it again.\n"
 
 // There's an attempt for each page of the book, so turning to another loses no work.
-pub type Session { attempts: List<Attempt>, page: Size = 0 }
+pub type Session { attempts: List<Attempt>, page: Size = 0, palette: ColorSupport }
 
-pub fn Session.new() -> Session {
-  Session { attempts: book.pages.map(page => Attempt(page.pattern)) }
+pub fn Session.new(palette: ColorSupport = :plain) -> Session {
+  Session { attempts: book.pages.map(page => Attempt(page.pattern)), palette }
 }
 
 fn Session.attempt(self) -> edit Attempt { @attempts[@page] }
@@ -49,7 +50,7 @@ fn Session.introduction(self) -> Text {
   page = book.pages[@page]
   chart = view.chart(page.pattern.tools.dyes)
   heading = "Pattern {@page + 1} of {book.pages.size}: {page.title}"
-  "{heading}\n{page.advice}\n\n{chart}\n{view.progress(@attempt())}"
+  "{heading}\n{page.advice}\n\n{chart}\n{view.progress(@attempt(), @palette)}"
 }
 
 fn Session.take_step(edit self, words: [Str]) -> Text {
@@ -82,7 +83,7 @@ fn Session.restart(edit self) -> Text {
 }
 
 fn Session.report(self, headline: Str) -> Text {
-  report = "{headline}\n\n{view.progress(@attempt())}"
+  report = "{headline}\n\n{view.progress(@attempt(), @palette)}"
   if @attempt().cloth.is_finished() { report + @what_is_next() } else { report }
 }
 

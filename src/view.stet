@@ -1,4 +1,5 @@
 // Puts the game into words.
+import colors { ColorSupport }
 import unicode
 import ./attempt { Attempt }
 import ./board
@@ -37,13 +38,13 @@ pub const help = """
 
 // Shows what each of these dyes does to each color that they can make.
 pub fn chart(baths: [Dye]) -> Text {
-  var colors: List<Color> = [:white]
+  var made: List<Color> = [:white]
   for dye in baths {
-    for color in copy colors { colors.push_unique(mix(color, dye)) }
+    for color in copy made { made.push_unique(mix(color, dye)) }
   }
 
   var rows: List<List<Text>> = [["A bare square"] + baths.map(dye => "in {dye.name}")]
-  for color in Color.all.filter(color => colors.has(color)) {
+  for color in Color.all.filter(color => made.has(color)) {
     rows.push([label(color)] + baths.map(dye => label(mix(color, dye))))
   }
 
@@ -53,7 +54,9 @@ pub fn chart(baths: [Dye]) -> Text {
 fn label(color: Color) -> Text { "{color.letter} {color.name}" }
 
 // The board, and under it how the work stands.
-pub fn progress(attempt: Attempt) -> Text { "{board.draw(attempt)}\n{verdict(attempt)}" }
+pub fn progress(attempt: Attempt, palette: ColorSupport) -> Text {
+  "{board.draw(attempt, palette)}\n{verdict(attempt)}"
+}
 
 fn verdict(attempt: Attempt) -> Text {
   cloth = attempt.cloth

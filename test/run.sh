@@ -5,6 +5,9 @@ set -e
 printf 'stamp cross c3\ndip blue\nboil\n' | "$PROGRAM" > out
 grep -q 'Finished in 3 steps' out
 
+# Output that isn't going to a terminal has no colors.
+test "$(tr -cd '\033' < out)" = ""
+
 # Neither bytes that aren't text nor a line of 10 MB ends the game.
 {
   printf '\377\000\033[2J\n'
