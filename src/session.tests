@@ -1,3 +1,6 @@
+import sim
+import ./model
+
 // Plays the lines, which have commas between them, and returns the answer to the last.
 fn Session.play(edit self, lines: Str) -> Text {
   var last = ""
@@ -126,4 +129,41 @@ test "typing each hint makes every pattern at par" {
   }
 
   expect last.contains("It can't be done in fewer!")
+}
+
+// Each number chooses among the pattern's own tools or squares.
+type Move = stamp(u8, u8) | dip(u8) | boil | undo
+
+test "every cloth that's printed matches a plain model" (moves: List<Move>) {
+  page = Sim.below(book.pages.size)
+  tools = book.pages[page].pattern.tools
+  var session = Session(), cells = model.read_target(session.play("play {page + 1}"))
+  var history = List<List<model.Cell>>()
+  for move in moves {
+    if model.is_finished(cells) { return }
+    if move is not :undo { history.push(cells) }
+    line: Text = match move {
+      :stamp(tool, square) => {
+        name = tools.stamps[Int(tool) % tools.stamps.size].name
+        middle = cells[Int(square) % cells.size]
+        model.stamp(edit cells, name, middle.column, middle.row)
+        "stamp {name} {"abcdefg"[middle.column..middle.column + 1]}{middle.row + 1}"
+      }
+      :dip(tool) => {
+        name = tools.dyes[Int(tool) % tools.dyes.size].name
+        model.dip(edit cells, name)
+        "dip {name}"
+      }
+      :boil => {
+        model.boil(edit cells)
+        "boil"
+      }
+      :undo => {
+        cells = history.pop() else continue
+        "undo"
+      }
+    }
+
+    model.expect_printed(cells, session.play(line))
+  }
 }
