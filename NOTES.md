@@ -14,3 +14,15 @@
 4. A square is flagged as ruined when, and only when, no available dyes can bring it to its target.
 5. Every pattern can be made with the tools given.
 6. I'm never stuck without being told: while no square is flagged, the cloth can still be finished.
+
+## Other rules
+- A stamp can't be turned. It may hang over the edge, but its middle has to be on the cloth.
+- Each stamp, dip and boil is one step, even if it changes nothing. A line that's refused isn't one,
+  and hints and undo cost nothing.
+- A ruined cloth can still be worked on. A finished one takes no more steps until undo or restart.
+- Every pattern is open from the start, and keeps its work while another is open. Nothing is saved
+  when the game ends.
+- `next` goes to the next unfinished pattern, and from the last goes round to the first.
+- The chart that's shown has only the pattern's dyes, and the colors that they can make.
+- Commands ignore capitals and spare spaces. A blank line prints nothing, and the end of the input
+  is the same as `quit`.
