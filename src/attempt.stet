@@ -83,7 +83,6 @@ pub proof fn unflagged_cloth_can_be_finished(attempt: Attempt) {
     square_after_all(boiled[at], attempt.pattern.recipe)
       == square_after_all(blank[at], attempt.pattern.recipe)
   } by {
-    prove not attempt.is_ruined(attempt.cloth.squares[at])
     old_dye_only_adds(boiled[at], blank[at], attempt.pattern.recipe)
   }
 }

@@ -62,14 +62,7 @@ pub fn Cloth.after_all(self, steps: [Step]) -> Cloth {
   claim every at, square in @squares { result.squares[at] == square_after_all(square, steps) }
 
   var cloth = self
-  for done, step in steps {
-    invariant cloth.squares.size == @squares.size
-    invariant every at, square in @squares {
-      cloth.squares[at] == square_after_all(square, steps[..done])
-    }
-
-    cloth = cloth.after(step)
-  }
+  for step in steps { cloth = cloth.after(step) }
 
   cloth
 }
