@@ -1,5 +1,6 @@
 // The book of patterns, easiest first. It's a constant, so a recipe that doesn't make its picture
 // with its tools stops the build.
+import ./cloth { is_meant_for }
 import ./dyes { Color }
 import ./notation
 import ./pattern { Pattern, Tools }
@@ -8,7 +9,10 @@ pub data Page { title: Text, advice: Text, pattern: Pattern }
 
 // A picture has a word for each row, and a recipe has commas between its steps.
 fn page(title: Str, advice: Str, take tools: Tools, picture: Str, recipe: Str) -> Page {
-  target = picture.words().map(row => row.bytes.map(color_of))
+  claim is_meant_for(result.pattern.blank.squares, read_picture(picture))
+  claim result.pattern.tools == old tools
+
+  target = read_picture(picture)
   pattern = Pattern(
     target,
     tools,
@@ -20,7 +24,16 @@ fn page(title: Str, advice: Str, take tools: Tools, picture: Str, recipe: Str) -
   Page { title, advice, pattern }
 }
 
+fn read_picture(picture: Str) -> List<List<Color>> {
+  // Each letter gives the color at its own place.
+  claim result.map(row => row.flat_map(color => color.letter.bytes)) == picture.word_list()
+
+  picture.words().map(row => row.bytes.map(color_of))
+}
+
 fn color_of(letter: u8) -> Color {
+  claim result.letter.bytes == [letter]
+
   Color.all.first_where(color => color.letter[0] == letter) else panic("no color has this letter")
 }
 

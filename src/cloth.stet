@@ -27,6 +27,7 @@ pub type Cloth { pub readonly squares: List<Square> }
 // Makes a white, bare cloth that's meant to end up with these rows of colors.
 pub fn Cloth.new(target: [List<Color>]) -> Cloth {
   claim every square in result.squares { square.color == :white and not square.is_waxed }
+  claim is_meant_for(result.squares, target)
 
   var squares = List<Square>()
   for row, colors in target {
@@ -36,6 +37,32 @@ pub fn Cloth.new(target: [List<Color>]) -> Cloth {
   }
 
   Cloth { squares }
+}
+
+// There's exactly one square for each spot in the picture, and that spot's color is its target.
+pub spec fn is_meant_for(squares: [Square], picture: [List<Color>]) -> Bool {
+  none_is_extra = every square in squares {
+    square.spot.row < picture.size
+      and picture[square.spot.row].get(square.spot.column) == square.target
+  }
+
+  none_is_missing = every row, colors in picture {
+    every column in 0..colors.size {
+      any square in squares { square.spot.row == row and square.spot.column == column }
+    }
+  }
+
+  none_is_extra and none_is_missing and is_in_reading_order(squares)
+}
+
+spec fn is_in_reading_order(squares: [Square]) -> Bool {
+  every later in 0..squares.size {
+    every earlier in 0..later { comes_before(squares[earlier].spot, squares[later].spot) }
+  }
+}
+
+spec fn comes_before(a: Spot, b: Spot) -> Bool {
+  a.row < b.row or (a.row == b.row and a.column < b.column)
 }
 
 pub fn Cloth.after(self, step: Step) -> Cloth {
@@ -70,5 +97,7 @@ pub fn Cloth.after_all(self, steps: [Step]) -> Cloth {
 pub fn Cloth.has_spot(self, spot: Spot) -> Bool { @squares.any(square => square.spot == spot) }
 
 pub fn Cloth.is_finished(self) -> Bool {
+  claim result == every square in @squares { square.color == square.target and not square.is_waxed }
+
   @squares.all(square => square.color == square.target and not square.is_waxed)
 }

@@ -1,5 +1,5 @@
 // A pattern to copy, with the tools that are given for it and a recipe that shows it can be made.
-import ./cloth { Cloth, Step, square_after_all }
+import ./cloth { Cloth, Step, is_meant_for, square_after_all }
 import ./dyes { Color, Dye }
 import ./stamps { Spot, Stamp }
 
@@ -49,6 +49,15 @@ pub spec fn finishes(cloth: Cloth, steps: [Step]) -> Bool {
 pub type BadRecipe = needs_other_tools | makes_something_else
 
 pub fn Pattern.new(target: [List<Color>], take tools: Tools, take recipe: List<Step>) -> Pattern {
+  // So the picture that can be made is the one that was asked for, with the tools that were named.
+  claim if succeeds { is_meant_for(result.blank.squares, target) }
+  claim if succeeds { result.tools == old tools and result.recipe == old recipe }
+
+  // A recipe is only refused if it's wrong.
+  claim succeeds
+    == (finishes(Cloth(target), old recipe)
+      and every step in old recipe { allows(old tools, Cloth(target), step) })
+
   blank = Cloth(target)
   if recipe.any(step => tools.refusal(blank, step) is not none) { fail BadRecipe.needs_other_tools }
   if not blank.after_all(recipe).is_finished() { fail BadRecipe.makes_something_else }
