@@ -70,6 +70,28 @@ pub fn Attempt.steps_since_ruin(self) -> Size {
   0
 }
 
+// A square is flagged only when no steps that the game allows can bring it to its target.
+pub proof fn no_steps_save_a_flagged_square(attempt: Attempt, square: Square, steps: [Step]) {
+  require attempt.ruined_squares().has(square)
+  require every step in steps { allows(attempt.pattern.tools, attempt.pattern.blank, step) }
+
+  claim attempt.cloth.squares.has(square)
+  claim square_after_all(square, steps).color != square.target
+
+  ruin.flagged_square_is_lost(square, attempt.pattern.tools.dyes, steps)
+}
+
+// And it's always flagged then, since for each other square there are allowed steps that do.
+pub proof fn some_steps_save_an_unflagged_square(attempt: Attempt, square: Square) {
+  require attempt.cloth.squares.has(square), not attempt.ruined_squares().has(square)
+
+  spec steps = ruin.rescue(square.target, attempt.pattern.tools.dyes)
+  claim every step in steps { allows(attempt.pattern.tools, attempt.pattern.blank, step) }
+  claim square_after_all(square, steps).color == square.target
+
+  ruin.unflagged_square_can_be_saved(square, attempt.pattern.tools.dyes)
+}
+
 // There are no hidden dead ends. While no square is flagged, a boil and then the pattern's recipe
 // will finish the cloth, whatever the player has done so far.
 pub proof fn unflagged_cloth_can_be_finished(attempt: Attempt) {

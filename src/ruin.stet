@@ -46,6 +46,37 @@ pub proof fn flagged_square_is_lost(square: Square, available: [Dye], steps: [St
   stays_ruined(square, available, steps)
 }
 
+// Nor is the player left to work on a square that's lost. If it isn't flagged, these steps save it.
+pub proof fn unflagged_square_can_be_saved(square: Square, available: [Dye]) {
+  require not is_ruined(square, available)
+  claim dips_only_in(rescue(square.target, available), available)
+  claim square_after_all(square, rescue(square.target, available)).color == square.target
+
+  rescue_adds_wanted_dyes(square, available)
+}
+
+// A boil, and then a bath in each available dye that the target has.
+pub spec fn rescue(target: Color, available: [Dye]) -> [Step] {
+  claim every step in result { step is :boil or (step is :dip(dye) and available.has(dye)) }
+
+  dye = available.last() else return [:boil]
+  earlier = rescue(target, available[..available.size - 1])
+  if holds(target, dye) { earlier + [:dip(dye)] } else { earlier }
+}
+
+proof fn rescue_adds_wanted_dyes(square: Square, available: [Dye]) {
+  spec rescued = square_after_all(square, rescue(square.target, available))
+  claim not rescued.is_waxed
+  claim every dye: Dye {
+    holds(rescued.color, dye)
+      == (holds(square.color, dye) or (holds(square.target, dye) and available.has(dye)))
+  }
+
+  if available.size > 0 {
+    rescue_adds_wanted_dyes(square, available[..available.size - 1])
+  }
+}
+
 proof fn stays_ruined(square: Square, available: [Dye], steps: [Step]) {
   require not can_become(square.color, square.target, available), dips_only_in(steps, available)
   claim not can_become(square_after_all(square, steps).color, square.target, available)
