@@ -56,18 +56,65 @@ pub fn Attempt.ruined_squares(self) -> List<Square> {
     if @is_ruined(square) { result.has(square) }
   }
 
+  claim result.is_empty() == not ruins(@pattern, @steps)
+
   @cloth.squares.filter(square => @is_ruined(square))
 }
 
 // Counts the steps that have to be taken back before no square is ruined.
 pub fn Attempt.steps_since_ruin(self) -> Size {
+  // Undoing that many is possible and is enough, and undoing any fewer isn't.
+  claim result <= @steps.size
+  claim not ruins(@pattern, @steps[..@steps.size - result])
+  claim every fewer in 0..result { ruins(@pattern, @steps[..@steps.size - fewer]) }
+
+  proof blank_cloth_is_not_ruined(@pattern)
   var cloth = @pattern.blank
   for at, step in @steps {
+    invariant cloth.squares.size == @pattern.blank.squares.size
+    invariant every index, square in @pattern.blank.squares {
+      cloth.squares[index] == square_after_all(square, @steps[..at])
+    }
+
+    invariant not ruins(@pattern, @steps[..at])
+
     cloth = cloth.after(step)
-    if cloth.squares.any(square => @is_ruined(square)) { return @steps.size - at }
+    if cloth.squares.any(square => @is_ruined(square)) {
+      proof ruin_is_permanent(@pattern, @steps, at + 1)
+      return @steps.size - at
+    }
   }
 
   0
+}
+
+// These steps leave a blank cloth with a square that can't become its target.
+pub spec fn ruins(pattern: Pattern, steps: [Step]) -> Bool {
+  any square in pattern.blank.squares {
+    not ruin.can_become(square_after_all(square, steps).color, square.target, pattern.tools.dyes)
+  }
+}
+
+// So a restart always saves the cloth.
+pub proof fn blank_cloth_is_not_ruined(pattern: Pattern) {
+  claim not ruins(pattern, [])
+
+  prove every square in pattern.blank.squares {
+    not ruin.is_ruined(square, pattern.tools.dyes)
+  } by {
+    if ruin.is_ruined(square, pattern.tools.dyes) {
+      ruin.flagged_square_is_lost(square, pattern.tools.dyes, pattern.recipe)
+    }
+  }
+}
+
+proof fn ruin_is_permanent(pattern: Pattern, steps: [Step], taken: Int) {
+  require 0 <= taken <= steps.size, ruins(pattern, steps[..taken])
+  require every step in steps { allows(pattern.tools, pattern.blank, step) }
+
+  claim every later in taken..=steps.size { ruins(pattern, steps[..later]) }
+
+  if taken < steps.size { ruin_is_permanent(pattern, steps[..steps.size - 1], taken) }
 }
 
 // A square is flagged only when no steps that the game allows can bring it to its target.
