@@ -18,6 +18,46 @@ test "the board marks wax, ruin, both, and each stamp's middle" {
   ]
 }
 
+// A mark in a stamp's drawing, by its place in squares.
+data Mark { across: Int, down: Int, symbol: u8 }
+
+// Reads what's under a stamp's name, as far as the next name. A square takes two columns.
+fn drawing_of(board: Str, name: Str) -> List<Mark> {
+  lines = board.lines()
+  left = lines[0].find_bytes(name) else panic("the stamp isn't shown")
+  right = lines[0].bytes.skip(left + name.size, " ")
+  var marks = List<Mark>()
+  for down, line in lines[1..] {
+    for at, symbol in line.bytes {
+      if symbol == ' ' or at < left or right <= at and right < lines[0].size { continue }
+      expect (at - left) % 2 == 0 and symbol is '#' | '@' | 'o'
+      marks.push(Mark { across: (at - left) / 2, down, symbol })
+    }
+  }
+
+  marks
+}
+
+test "every stamp's wax lands as it's drawn, with its marked middle on the square that's named" {
+  blank = attempt_at(each(0..book.pages.size), [])
+  for stamp in blank.pattern.tools.stamps {
+    marks = drawing_of(draw(blank, :plain), stamp.name)
+    [middle] = marks.filter(mark => mark.symbol != '#') else panic("there isn't just one middle")
+    wax = marks
+      .filter(mark => mark.symbol != 'o')
+      .map(mark => (mark.across - middle.across, mark.down - middle.down))
+    for pressed in blank.cloth.squares {
+      for square in blank.cloth.after(:stamp(stamp, pressed.spot)).squares {
+        offset = (square.spot.column - pressed.spot.column, square.spot.row - pressed.spot.row)
+        expect square.is_waxed == wax.has(offset)
+      }
+    }
+  }
+}
+
+// So the test above leaves none out.
+expect Stamp.all.all(stamp => book.pages.any(page => page.pattern.tools.stamps.has(stamp)))
+
 test "every board fits in 80 columns" {
   expect draw(attempt_at(each(0..book.pages.size), []), :plain).lines().all(line => line.size <= 80)
 }
