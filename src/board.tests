@@ -1,4 +1,6 @@
 import ./book
+import ./screen
+import ./stamps { Spot }
 
 fn attempt_at(page: Int, lines: [Str]) -> Attempt {
   var attempt = Attempt(book.pages[page].pattern)
@@ -82,4 +84,19 @@ test "no two colors look the same on any terminal that has colors" {
   palette: ColorSupport = each(:ansi16, :ansi256, :true_color)
   paints = Color.all.map(paint_for) + [ruin_paint]
   expect Set.of(paints.map(ground => paint(" ", ground, palette))).size == 9
+}
+
+test "a square is painted in the color of its letter, whatever its target, wax and flag" {
+  palette: ColorSupport = each(:ansi16, :ansi256, :true_color)
+  is_waxed = each(false, true)
+  is_ruined = each(false, true)
+  for color in Color.all {
+    for target in Color.all {
+      square = Square { spot: Spot { column: 0, row: 0 }, target, color, is_waxed }
+      expect screen.read_lines(target_cell(square, palette))
+        == [screen.painted(" {target.letter} ")]
+      expect screen.read_lines(cloth_cell(square, is_ruined, palette))
+        == [screen.painted(cloth_cell(square, is_ruined, :plain))]
+    }
+  }
 }

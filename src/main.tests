@@ -1,5 +1,6 @@
 // These tests run the real main on a simulated machine.
 import server/scenarios { CommandResult, run_command }
+import ./screen
 
 test "the game ends at quit or at the end of its input" with scenarios {
   scenarios.run(main, autostart: false, () => {
@@ -20,5 +21,27 @@ test "it takes no arguments" with scenarios {
   scenarios.run(main, autostart: false, () => {
     expect run_command("--help").stdout.contains("usage")
     expect run_command("extra").exit_code == 2
+  })
+}
+
+// This prints a board in each way that the game can, and has every color, wax and ruin.
+const game =
+  "play 12\nstar d4\nred\nbud b2\nblue\nboil\nyellow\nundo\nlook\nrestart\nplay 5\nnext\nquit\n"
+
+fn on_terminal(variables: Str) -> Text {
+  run_command(variables, input: game, has_terminal: true).stdout.replace("\r\n", "\n")
+}
+
+test "on a terminal, each square has its letter's color, and nothing else has any" with scenarios {
+  scenarios.run(main, autostart: false, () => {
+    plain = run_command("", input: game).stdout
+    shown = on_terminal(each("TERM=xterm", "TERM=xterm-256color", "COLORTERM=truecolor"))
+    expect screen.read_lines(shown) == plain.lines().map(screen.painted_line)
+  })
+}
+
+test "NO_COLOR turns the colors off" with scenarios {
+  scenarios.run(main, autostart: false, () => {
+    expect on_terminal("NO_COLOR=1") == run_command("", input: game).stdout
   })
 }
