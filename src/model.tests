@@ -3,6 +3,11 @@
 
 // A color's place in this text has a bit for each of its dyes.
 const letters = ".YROBGPK"
+
+const color_names: List<Text> = [
+  "white", "yellow", "red", "orange", "blue", "green", "purple", "black",
+]
+
 const dye_names: List<Text> = ["yellow", "red", "blue"]
 
 pub data Cell { column: Int, row: Int, target: Int, dyes: Int = 0, is_waxed: Bool = false }
@@ -61,6 +66,39 @@ fn is_ruined(cell: Cell) -> Bool { (cell.dyes & ~cell.target) != 0 }
 
 pub fn is_finished(cells: [Cell]) -> Bool {
   cells.all(cell => cell.dyes == cell.target and not cell.is_waxed)
+}
+
+pub fn square_name(cell: Cell) -> Text { "{"abcdefg"[cell.column..cell.column + 1]}{cell.row + 1}" }
+
+// The lines under the board.
+pub fn verdict(cells: [Cell], steps: Int, par: Int, dyes: [Str]) -> List<Text> {
+  if is_finished(cells) {
+    praise = if steps == par { "It can't be done in fewer!" } else { "It can be done in {par}." }
+    return ["Finished in {steps} steps. {praise}"]
+  }
+
+  var lines: List<Text> = ["Steps: {steps} (par {par}). Dyes: {dyes.join(", ")}."]
+  var left = cells.filter(is_ruined)
+  while not left.is_empty() {
+    (color, target) = (left[0].dyes, left[0].target)
+    var line = "Ruined, as {color_names[color]} can't become {color_names[target]}:", count = 0
+    for cell in left {
+      if cell.dyes != color or cell.target != target { continue }
+      count += 1
+      if count <= 8 { line.add(" {square_name(cell)}") }
+    }
+
+    if count > 8 { line.add(" and {count - 8} more") }
+    lines.push(line)
+    left.retain(cell => cell.dyes != color or cell.target != target)
+  }
+
+  if cells.any(is_ruined) { lines.push("Type undo to go back a step, or restart.") }
+  if cells.all(cell => cell.dyes == cell.target) {
+    lines.push("Every color is right. Boil off the wax to finish.")
+  }
+
+  lines
 }
 
 pub fn expect_printed(cells: [Cell], printed: Str) {

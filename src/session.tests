@@ -31,6 +31,16 @@ test "a step prints the cloth, and says why squares are ruined" {
   ]
 }
 
+test "each kind of mistake has a line, which counts the squares that it doesn't name" {
+  expect last_answer("play 12, red, blue, yellow").lines().last_items(5) == [
+    "Steps: 3 (par 14). Dyes: yellow, red, blue.",
+    "Ruined, as black can't become purple: a1 c1 e1 g1 b2 f2 a3 b3 and 14 more",
+    "Ruined, as black can't become white: c3 e3 c5 e5",
+    "Ruined, as black can't become green: d3 c4 d4 e4 d5",
+    "Type undo to go back a step, or restart.",
+  ]
+}
+
 test "the last boil finishes the cloth, and the steps are set against par" {
   expect last_answer("cross c3, blue").ends_with("Boil off the wax to finish.\n")
   expect last_answer("cross c3, blue, boil")
@@ -147,7 +157,7 @@ test "every cloth that's printed matches a plain model" (moves: List<Move>) {
         name = tools.stamps[Int(tool) % tools.stamps.size].name
         middle = cells[Int(square) % cells.size]
         model.stamp(edit cells, name, middle.column, middle.row)
-        "stamp {name} {"abcdefg"[middle.column..middle.column + 1]}{middle.row + 1}"
+        "stamp {name} {model.square_name(middle)}"
       }
       :dip(tool) => {
         name = tools.dyes[Int(tool) % tools.dyes.size].name
@@ -164,6 +174,11 @@ test "every cloth that's printed matches a plain model" (moves: List<Move>) {
       }
     }
 
-    model.expect_printed(cells, session.play(line))
+    printed = session.play(line)
+    model.expect_printed(cells, printed)
+    par = book.pages[page].pattern.par()
+    under_board = printed.split_text("\n\n").list()[2].lines()
+    expect under_board.filter(each => not each.starts_with("Type next")).map(each => copy each)
+      == model.verdict(cells, history.size, par, tools.dyes.map(dye => dye.name))
   }
 }
