@@ -1,5 +1,5 @@
-// A plain model of the game, written from its rules. It calls none of the game's code, and only
-// sees what's printed.
+// A plain model of the game, written from its rules. It calls none of the game's code, and
+// says what each command should print.
 
 // A color's place in this text has a bit for each of its dyes.
 const letters = ".YROBGPK"
@@ -10,26 +10,7 @@ const color_names: List<Text> = [
 
 const dye_names: List<Text> = ["yellow", "red", "blue"]
 
-pub data Cell { column: Int, row: Int, target: Int, dyes: Int = 0, is_waxed: Bool = false }
-
-// The lines of a printed board that begin with a row's number.
-fn board_rows(printed: Str) -> List<Str> {
-  printed.lines().filter(line => line.get(0) is some('1'..='9'))
-}
-
-// A row has the target and then the cloth, each after the row's number.
-fn cloth_start(row: Str) -> Int { (row.bytes.find_last(row[0]) else panic("no cloth")) + 2 }
-
-pub fn read_target(printed: Str) -> List<Cell> {
-  var cells = List<Cell>()
-  for row, line in board_rows(printed) {
-    for column, letter in line[2..cloth_start(line) - 2].words().list() {
-      cells.push(Cell { column, row, target: letters.bytes.find(letter[0]) else panic("no color") })
-    }
-  }
-
-  cells
-}
+data Cell { column: Int, row: Int, target: Int, dyes: Int = 0, is_waxed: Bool = false }
 
 fn is_under(stamp: Str, across: Int, down: Int) -> Bool {
   match stamp {
@@ -44,34 +25,62 @@ fn is_under(stamp: Str, across: Int, down: Int) -> Bool {
   }
 }
 
-pub fn stamp(edit cells: List<Cell>, name: Str, column: Int, row: Int) {
+fn stamp(edit cells: List<Cell>, name: Str, column: Int, row: Int) {
   for edit cell in cells {
     if is_under(name, (cell.column - column).abs(), (cell.row - row).abs()) { cell.is_waxed = true }
   }
 }
 
-pub fn dip(edit cells: List<Cell>, name: Str) {
-  bit = 1 << (dye_names.find_where(each => each == name) else panic("no such dye"))
+fn bit_for(dye: Str) -> Int {
+  1 << (dye_names.find_where(each => each == dye) else panic("no such dye"))
+}
+
+fn dip(edit cells: List<Cell>, name: Str) {
   for edit cell in cells {
-    if not cell.is_waxed { cell.dyes |= bit }
+    if not cell.is_waxed { cell.dyes |= bit_for(name) }
   }
 }
 
-pub fn boil(edit cells: List<Cell>) {
+fn boil(edit cells: List<Cell>) {
   for edit cell in cells { cell.is_waxed = false }
 }
 
 // A pattern gives every dye that its target has, so only an unwanted dye ruins a square.
 fn is_ruined(cell: Cell) -> Bool { (cell.dyes & ~cell.target) != 0 }
 
-pub fn is_finished(cells: [Cell]) -> Bool {
+fn is_finished(cells: [Cell]) -> Bool {
   cells.all(cell => cell.dyes == cell.target and not cell.is_waxed)
 }
 
-pub fn square_name(cell: Cell) -> Text { "{"abcdefg"[cell.column..cell.column + 1]}{cell.row + 1}" }
+fn letter(color: Int) -> Str { letters[color..color + 1] }
+
+fn column_letter(column: Int) -> Str { "abcdefgh"[column..column + 1] }
+
+pub fn square_name(column: Int, row: Int) -> Text { "{column_letter(column)}{row + 1}" }
+
+fn cloth_cell(cell: Cell) -> Text {
+  (left, right) = if cell.is_waxed { ("[", "]") } else { (" ", " ") }
+  "{left}{letter(cell.dyes)}{if is_ruined(cell) { "!" } else { right }}"
+}
+
+// The target and the cloth, without the stamps beside them.
+fn board(cells: [Cell]) -> List<Text> {
+  rows = cells.chunks_by(cell => cell.row)
+  columns = rows[0].map(cell => " {column_letter(cell.column)} ").join("")
+  var lines: List<Text> = [
+    "   {"Target".pad_end(columns.size + 5)}Your cloth",
+    "  {columns}     {columns}",
+  ]
+  for at, row in rows {
+    target = row.map(cell => " {letter(cell.target)} ").join("")
+    lines.push("{at + 1} {target}   {at + 1} {row.map(cloth_cell).join("")}")
+  }
+
+  lines.map(line => "{line.trim_end()}")
+}
 
 // The lines under the board.
-pub fn verdict(cells: [Cell], steps: Int, par: Int, dyes: [Str]) -> List<Text> {
+fn verdict(cells: [Cell], steps: Int, par: Int, dyes: [Text]) -> List<Text> {
   if is_finished(cells) {
     praise = if steps == par { "It can't be done in fewer!" } else { "It can be done in {par}." }
     return ["Finished in {steps} steps. {praise}"]
@@ -85,7 +94,7 @@ pub fn verdict(cells: [Cell], steps: Int, par: Int, dyes: [Str]) -> List<Text> {
     for cell in left {
       if cell.dyes != color or cell.target != target { continue }
       count += 1
-      if count <= 8 { line.add(" {square_name(cell)}") }
+      if count <= 8 { line.add(" {square_name(cell.column, cell.row)}") }
     }
 
     if count > 8 { line.add(" and {count - 8} more") }
@@ -101,15 +110,162 @@ pub fn verdict(cells: [Cell], steps: Int, par: Int, dyes: [Str]) -> List<Text> {
   lines
 }
 
-pub fn expect_printed(cells: [Cell], printed: Str) {
-  rows = board_rows(printed).map(row => "{row} ")
-  for cell in cells {
-    at = cloth_start(rows[cell.row]) + 3 * cell.column
-    (left, right) = if cell.is_waxed { ("[", "]") } else { (" ", " ") }
-    mark = if is_ruined(cell) { "!" } else { right }
-    expect rows[cell.row][at..at + 3] == "{left}{letters[cell.dyes..cell.dyes + 1]}{mark}"
+fn label(color: Int) -> Text { "{letter(color)} {color_names[color]}" }
+
+// A table has one space between its words here.
+fn chart(dyes: [Text]) -> List<Text> {
+  var lines: List<Text> = ["A bare square {dyes.map(dye => "in {dye}").join(" ")}"]
+  for color in [0, 1, 2, 4, 3, 5, 6, 7] {
+    if (color & ~dyes.sum(dye => bit_for(dye))) != 0 { continue }
+    lines.push("{label(color)} {dyes.map(dye => label(color | bit_for(dye))).join(" ")}")
   }
 
-  expect printed.contains("Ruined") == cells.any(is_ruined)
-  expect printed.contains("Finished") == is_finished(cells)
+  lines
+}
+
+// What the book says of a pattern. Its picture has the letters of each row.
+pub data Puzzle {
+  title: Text,
+  advice: Text,
+  picture: List<Text>,
+  stamps: List<Text>,
+  dyes: List<Text>,
+  par: Int,
+}
+
+// There's one more cloth than there are steps, as every cloth so far is kept.
+data Work { puzzle: Puzzle, cloths: List<List<Cell>>, steps: List<Text> = [] }
+
+fn Work.new(take puzzle: Puzzle) -> Work {
+  var cells = List<Cell>()
+  for row, line in puzzle.picture {
+    for column, symbol in line.bytes {
+      cells.push(Cell { column, row, target: letters.bytes.find(symbol) else panic("no color") })
+    }
+  }
+
+  Work { puzzle, cloths: [cells] }
+}
+
+fn Work.cells(self) -> [Cell] { @cloths[@steps.size] }
+
+fn Work.progress(self) -> List<Text> {
+  board(@cells()) + [""] + verdict(@cells(), @steps.size, @puzzle.par, @puzzle.dyes)
+}
+
+const already_finished = "This cloth is finished. Type next, or restart to try it again."
+
+pub type Game { book: List<Work>, page: Int = 0 }
+
+pub fn Game.new(puzzles: [Puzzle]) -> Game { Game { book: puzzles.map(puzzle => Work(puzzle)) } }
+
+fn Game.work(self) -> edit Work { @book[@page] }
+
+pub fn Game.puzzle(self) -> read Puzzle { @book[@page].puzzle }
+
+// Says whether a hint would need a search, which the model doesn't have.
+pub fn Game.is_in_play(self) -> Bool {
+  not is_finished(@work().cells()) and not @work().cells().any(is_ruined)
+}
+
+// Takes a line that's well formed, though it may name a tool or a square that isn't there.
+pub fn Game.answer(edit self, line: Str) -> List<Text> {
+  match line.words().list() {
+    ["look"] => @look()
+    ["chart"] => chart(@puzzle().dyes)
+    ["patterns"] => @contents()
+    ["hint"] => [@hint()]
+    ["play", number] => @turn_to((number.to_int() else panic("no number")) - 1)
+    ["next"] => if @next_page() is some(page) { @turn_to(page) } else { [@farewell()] }
+    ["restart"] => {
+      @book[@page] = Work(@puzzle())
+      @report("Here's a fresh cloth.")
+    }
+    ["undo"] => {
+      step = @work().steps.pop() else return ["There's no step to take back."]
+      _ = @work().cloths.pop()
+      @report("Took back: {step}")
+    }
+    else => @take_step(line)
+  }
+}
+
+fn Game.take_step(edit self, line: Str) -> List<Text> {
+  if is_finished(@work().cells()) { return [already_finished] }
+  puzzle = @puzzle()
+  var cells = copy @work().cells()
+  match line.words().list() {
+    ["stamp", name, square] => {
+      if not puzzle.stamps.has(name) {
+        return ["This pattern has no {name} stamp. Stamps: {puzzle.stamps.join(", ")}."]
+      }
+
+      middle = cells.first_where(cell => square_name(cell.column, cell.row) == square)
+        else return ["{square} isn't on the cloth, and a stamp's middle has to be."]
+
+      stamp(edit cells, name, middle.column, middle.row)
+    }
+    ["dip", name] if puzzle.dyes.has(name) => dip(edit cells, name)
+    ["dip", name] => return ["This pattern has no {name} dye. Dyes: {puzzle.dyes.join(", ")}."]
+    ["boil"] => boil(edit cells)
+    else => panic("the model doesn't know {line}")
+  }
+
+  @work().cloths.push(cells)
+  @work().steps.push(line)
+  @report("Step {@work().steps.size}: {line}")
+}
+
+fn Game.report(self, headline: Str) -> List<Text> {
+  lines = ["{headline}", ""] + @work().progress()
+  if not is_finished(@work().cells()) { return lines }
+  page = @next_page() else return lines + [@farewell()]
+  lines + ["Type next for {@book[page].puzzle.title}."]
+}
+
+fn Game.look(self) -> List<Text> {
+  heading = "Pattern {@page + 1} of {@book.size}: {@puzzle().title}"
+  [heading, @puzzle().advice, ""] + chart(@puzzle().dyes) + [""] + @work().progress()
+}
+
+fn Game.turn_to(edit self, page: Int) -> List<Text> {
+  @page = page
+  @look()
+}
+
+fn Game.next_page(self) -> Int? {
+  var unfinished = List<Int>()
+  for page, work in @book {
+    if not is_finished(work.cells()) { unfinished.push(page) }
+  }
+
+  unfinished.first_where(page => page > @page) else unfinished.first()
+}
+
+fn Game.farewell(self) -> Text {
+  at_par = @book.count(work => work.steps.size == work.puzzle.par)
+  "You've made all {@book.size} patterns, {at_par} of them at par. Well done!"
+}
+
+fn Game.contents(self) -> List<Text> {
+  var lines = List<Text>()
+  for page, work in @book {
+    var line =
+      "{if page == @page { "> " } else { "" }}{page + 1} {work.puzzle.title} par {work.puzzle.par}"
+    if is_finished(work.cells()) {
+      line.add(" finished in {work.steps.size}")
+    } else if not work.steps.is_empty() {
+      line.add(" begun")
+    }
+
+    lines.push(line)
+  }
+
+  lines
+}
+
+fn Game.hint(self) -> Text {
+  if is_finished(@work().cells()) { return already_finished }
+  count = @work().cloths.count(cells => cells.any(is_ruined))
+  "Dye doesn't come out. Undo {count} step{if count == 1 { "" } else { "s" }} to save this cloth, or restart."
 }

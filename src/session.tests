@@ -1,5 +1,7 @@
 import sim
+import ./dyes { Dye }
 import ./model
+import ./stamps { Stamp }
 
 // Plays the lines, which have commas between them, and returns the answer to the last.
 fn Session.play(edit self, lines: Str) -> Text {
@@ -141,44 +143,111 @@ test "typing each hint makes every pattern at par" {
   expect last.contains("It can't be done in fewer!")
 }
 
+fn puzzle_on(page: book.Page) -> model.Puzzle {
+  rows = page.pattern.blank.squares.chunks_by(square => square.spot.row)
+  model.Puzzle {
+    title: page.title,
+    advice: page.advice,
+    picture: rows.map(row => row.map(square => square.target.letter).join("")),
+    stamps: page.pattern.tools.stamps.map(stamp => "{stamp.name}"),
+    dyes: page.pattern.tools.dyes.map(dye => "{dye.name}"),
+    par: page.pattern.par(),
+  }
+}
+
+// Leaves out what the model doesn't give: the stamps' drawings, and the padding in tables.
+fn comparable(printed: Str) -> List<Text> {
+  var lines = List<Text>(), grids_end = 0
+  for line in printed.lines() {
+    if line.find_bytes("Your cloth") is some(at) { grids_end = 2 * at - 9 }
+    if line.is_empty() { grids_end = 0 }
+    if grids_end == 0 {
+      lines.push(line.words().list().join(" "))
+    } else if not line.first_bytes(grids_end).is_blank() {
+      lines.push(line.first_bytes(grids_end).trim_end())
+    }
+  }
+
+  lines
+}
+
+// The game and its model, which are given the same lines.
+data Pair { session: Session, game: model.Game }
+
+fn Pair.new() -> Pair {
+  Pair { session: Session(), game: model.Game(book.pages.map(puzzle_on)) }
+}
+
+fn Pair.play(edit self, line: Str) { expect comparable(@session.play(line)) == @game.answer(line) }
+
+fn Pair.follow_recipe(edit self, steps_left: Size) {
+  recipe = book.pages[@session.page].pattern.recipe
+  for step in recipe[..recipe.size - steps_left] { @play(notation.step_text(step)) }
+}
+
 // Each number chooses among the pattern's own tools or squares.
 type Move = stamp(u8, u8) | dip(u8) | boil | undo
 
-test "every cloth that's printed matches a plain model" (moves: List<Move>) {
-  page = Sim.below(book.pages.size)
-  tools = book.pages[page].pattern.tools
-  var session = Session(), cells = model.read_target(session.play("play {page + 1}"))
-  var history = List<List<model.Cell>>()
-  for move in moves {
-    if model.is_finished(cells) { return }
-    if move is not :undo { history.push(cells) }
-    line: Text = match move {
-      :stamp(tool, square) => {
-        name = tools.stamps[Int(tool) % tools.stamps.size].name
-        middle = cells[Int(square) % cells.size]
-        model.stamp(edit cells, name, middle.column, middle.row)
-        "stamp {name} {model.square_name(middle)}"
-      }
-      :dip(tool) => {
-        name = tools.dyes[Int(tool) % tools.dyes.size].name
-        model.dip(edit cells, name)
-        "dip {name}"
-      }
-      :boil => {
-        model.boil(edit cells)
-        "boil"
-      }
-      :undo => {
-        cells = history.pop() else continue
-        "undo"
-      }
+fn Move.line(self, puzzle: model.Puzzle) -> Text {
+  width = puzzle.picture[0].size
+  match self {
+    :stamp(tool, square) => {
+      middle = model.square_name(Int(square) % width, Int(square) / width % puzzle.picture.size)
+      "stamp {puzzle.stamps[Int(tool) % puzzle.stamps.size]} {middle}"
     }
-
-    printed = session.play(line)
-    model.expect_printed(cells, printed)
-    par = book.pages[page].pattern.par()
-    under_board = printed.split_text("\n\n").list()[2].lines()
-    expect under_board.filter(each => not each.starts_with("Type next")).map(each => copy each)
-      == model.verdict(cells, history.size, par, tools.dyes.map(dye => dye.name))
+    :dip(tool) => "dip {puzzle.dyes[Int(tool) % puzzle.dyes.size]}"
+    :boil => "boil"
+    :undo => "undo"
   }
+}
+
+test "every cloth that's printed matches a plain model" (moves: List<Move>) {
+  var pair = Pair()
+  pair.play("play {1 + Sim.below(book.pages.size)}")
+  for move in moves { pair.play(move.line(pair.game.puzzle())) }
+  if not pair.game.is_in_play() { pair.play("hint") }
+}
+
+type Command = look | chart | patterns | next | restart | undo | hint
+
+// Random steps seldom finish a cloth, so `recipe` starts again and goes to the end, or nearly.
+type Turn =
+  | move(Move)
+  | command(Command)
+  | play(u8)
+  | recipe(u8)
+  | any_stamp(Stamp, u8, u8)
+  | any_dye(Dye)
+
+test "a whole game matches the model, across patterns and with refused steps" (turns: List<Turn>) {
+  var pair = Pair()
+  for turn in turns {
+    match turn {
+      :move(move) => pair.play(move.line(pair.game.puzzle()))
+      :command(:hint) if pair.game.is_in_play() => {}  // solver.tests covers these hints.
+      :command(command) => pair.play(command.name)
+      :play(page) => pair.play("play {1 + Int(page) % book.pages.size}")
+      :recipe(steps_left) => {
+        pair.play("restart")
+        pair.follow_recipe(steps_left % 3)
+      }
+      :any_stamp(stamp, column, row) =>
+        pair.play("stamp {stamp.name} {model.square_name(column % 8, row % 8)}")
+      :any_dye(dye) => pair.play("dip {dye.name}")
+    }
+  }
+
+  pair.play("patterns")
+}
+
+test "the book can be finished out of order, and a finished pattern can be opened again" {
+  var pair = Pair()
+  for page in [12, 1, 7, 8, 2, 11, 3, 10, 4, 9, 6, 5] {
+    for line in ["play {page}", "next", "play {page}", "chart"] { pair.play(line) }
+    if page % 5 == 0 { pair.play("boil") }
+    pair.follow_recipe(0)
+    for line in ["boil", "hint", "look", "patterns", "next"] { pair.play(line) }
+  }
+
+  for line in ["undo", "next", "play 1", "next", "boil", "restart", "patterns"] { pair.play(line) }
 }
