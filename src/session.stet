@@ -11,6 +11,8 @@ const already_finished = "This cloth is finished. Type next, or restart to try i
 
 // There's an attempt for each page of the book, so turning to another loses no work.
 pub type Session { attempts: List<Attempt>, page: Size = 0, palette: ColorSupport }
+  claim @page < @attempts.size and @attempts.size == book.pages.size
+  claim every at, attempt in @attempts { attempt.pattern == book.pages[at].pattern }
 
 pub fn Session.new(palette: ColorSupport = :plain) -> Session {
   Session { attempts: book.pages.map(page => Attempt(page.pattern)), palette }
@@ -22,6 +24,14 @@ pub fn Session.greeting(self) -> Text { "{view.welcome}\n{@introduction()}" }
 
 // Returns the lines to print, or none if the player has quit.
 pub fn Session.answer(edit self, line: Str) -> Text? {
+  // No line touches the work on a pattern that isn't open.
+  claim every at, attempt in old @attempts {
+    if at != old @page { @attempts[at] == attempt }
+  }
+
+  // Nor does turning the page touch the work that's left behind.
+  claim if @page != old @page { @attempts == old @attempts }
+
   lower = line.lower_ascii()
   words = lower.words().list()
   match words {
@@ -54,6 +64,9 @@ fn Session.introduction(self) -> Text {
 }
 
 fn Session.take_step(edit self, words: [Str]) -> Text {
+  // A line that's refused isn't a step, and a finished cloth takes no more.
+  claim if fails or (old self).attempt().cloth.is_finished() { @attempts == old @attempts }
+
   step = notation.parse_step(words)
   if @attempt().cloth.is_finished() { return already_finished }
 
@@ -93,6 +106,8 @@ fn page_numbered(word: Str) -> Size? {
 }
 
 fn Session.turn_to(edit self, page: Size) -> Text {
+  require page < @attempts.size
+
   @page = page
   @introduction()
 }
