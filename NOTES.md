@@ -27,4 +27,4 @@
 - `next` goes to the next unfinished pattern, and from the last goes round to the first.
 - The chart that's shown has only the pattern's dyes, and the colors that they can make.
 - Commands ignore capitals and spare spaces. A blank line prints nothing, and the end of the input
-  is the same as `quit`.
+  is the same as `quit`. So is `exit`, and `?` is the same as `help`.

@@ -1,5 +1,5 @@
 // These tests run the real main on a simulated machine.
-import server/scenarios { CommandResult, run_command }
+import server/scenarios { CommandResult, run_command, start_command }
 import ./screen
 
 test "the game ends at quit or at the end of its input" with scenarios {
@@ -43,5 +43,14 @@ test "on a terminal, each square has its letter's color, and nothing else has an
 test "NO_COLOR turns the colors off" with scenarios {
   scenarios.run(main, autostart: false, () => {
     expect on_terminal("NO_COLOR=1") == run_command("", input: game).stdout
+  })
+}
+
+test "output that's piped has no colors, even if the player types at a terminal" with scenarios {
+  scenarios.run(main, autostart: false, () => {
+    process = start_command("", has_piped_output: true, has_terminal: true)
+    process.type_text(game)
+    expect process.wait_for_exit(10s) == 0
+    expect process.stdout() == run_command("", input: game).stdout
   })
 }

@@ -52,6 +52,22 @@ test "the last boil finishes the cloth, and the steps are set against par" {
   expect last_answer("cross c3, blue, boil, blue").starts_with("This cloth is finished.")
 }
 
+test "the game opens on the first pattern" {
+  expect Session().greeting() == "{view.welcome}\n{last_answer("play 1")}"
+}
+
+test "help names every command" {
+  words = last_answer(each("help", "?")).replace(",", " ").words().map(word => "{word}")
+  for command in "stamp dip boil undo restart hint look chart patterns next play help quit".words() {
+    expect words.has(command)
+  }
+}
+
+test "quit and exit end the game" {
+  var session = Session()
+  expect session.answer(each("quit", "exit", " QUIT ")) is none
+}
+
 test "capitals and spare spaces make no difference" {
   expect last_answer("  STAMP\tCross  C3 ") == last_answer("cross c3")
 }
@@ -135,8 +151,10 @@ test "a hint for a ruined cloth says how far to go back" {
 test "typing each hint makes every pattern at par" {
   page = each(0..book.pages.size)
   var session = Session(), last = session.play("play {page + 1}")
-  for _ in 0..book.pages[page].pattern.par() {
-    (_, step) = session.play("hint").cut_text("Try: ")
+  par = book.pages[page].pattern.par()
+  for taken in 0..par {
+    (count, step) = session.play("hint").cut_text("Try: ")
+    expect count.starts_with("It can be finished in {par - taken} more step")
     last = session.play(step else panic("there was no hint"))
   }
 
