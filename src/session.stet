@@ -3,7 +3,7 @@ import colors { ColorSupport }
 import ./attempt { Attempt }
 import ./book
 import ./notation { BadStep }
-import ./pattern { Refusal }
+import ./pattern { Refusal, allows }
 import ./solver
 import ./view
 
@@ -64,8 +64,17 @@ fn Session.introduction(self) -> Text {
 }
 
 fn Session.take_step(edit self, words: [Str]) -> Text {
+  spec before = (old @attempt())
+
   // A line that's refused isn't a step, and a finished cloth takes no more.
-  claim if fails or (old self).attempt().cloth.is_finished() { @attempts == old @attempts }
+  claim if fails or before.cloth.is_finished() { @attempts == old @attempts }
+
+  // Any other step that's allowed is taken, once.
+  claim if notation.parse_step(words) returns step {
+    if allows(before.pattern.tools, before.pattern.blank, step) and not before.cloth.is_finished() {
+      succeeds and @attempt().steps == before.steps + [step]
+    }
+  }
 
   step = notation.parse_step(words)
   if @attempt().cloth.is_finished() { return already_finished }
