@@ -20,8 +20,8 @@
 - Each stamp, dip and boil is one step, even if it changes nothing. A line that's refused isn't one,
   and hints and undo cost nothing.
 - A ruined cloth can still be worked on. A finished one takes no more steps until undo or restart.
-- Under the board, each kind of ruin (a color, and the target that it can't become) has a line, which
-  names its first eight squares and counts the rest.
+- Under the board, each kind of ruin (a color, and the target that it can't become) has a line,
+  which names its first eight squares and counts the rest.
 - Every pattern is open from the start, and keeps its work while another is open. Nothing is saved
   when the game ends.
 - `next` goes to the next unfinished pattern, and from the last goes round to the first.

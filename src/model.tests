@@ -267,5 +267,6 @@ fn Game.contents(self) -> List<Text> {
 fn Game.hint(self) -> Text {
   if is_finished(@work().cells()) { return already_finished }
   count = @work().cloths.count(cells => cells.any(is_ruined))
-  "Dye doesn't come out. Undo {count} step{if count == 1 { "" } else { "s" }} to save this cloth, or restart."
+  steps = if count == 1 { "step" } else { "steps" }
+  "Dye doesn't come out. Undo {count} {steps} to save this cloth, or restart."
 }

@@ -58,9 +58,8 @@ test "the game opens on the first pattern" {
 
 test "help names every command" {
   words = last_answer(each("help", "?")).replace(",", " ").words().map(word => "{word}")
-  for command in "stamp dip boil undo restart hint look chart patterns next play help quit".words() {
-    expect words.has(command)
-  }
+  commands = "stamp dip boil undo restart hint look chart patterns next play help quit"
+  for command in commands.words() { expect words.has(command) }
 }
 
 test "quit and exit end the game" {
