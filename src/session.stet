@@ -2,6 +2,7 @@
 import colors { ColorSupport }
 import ./attempt { Attempt }
 import ./book
+import ./cloth { Step }
 import ./notation { BadStep }
 import ./pattern { Refusal, allows }
 import ./solver
@@ -24,6 +25,8 @@ pub fn Session.greeting(self) -> Text { "{view.welcome}\n{@introduction()}" }
 
 // Returns the lines to print, or none if the player has quit.
 pub fn Session.answer(edit self, line: Str) -> Text? {
+  spec typed = line.lower_ascii().words().list()
+
   // No line touches the work on a pattern that isn't open.
   claim every at, attempt in old @attempts {
     if at != old @page { @attempts[at] == attempt }
@@ -31,6 +34,16 @@ pub fn Session.answer(edit self, line: Str) -> Text? {
 
   // Nor does turning the page touch the work that's left behind.
   claim if @page != old @page { @attempts == old @attempts }
+
+  // A line does just this to the open pattern's steps, and they decide its cloth.
+  claim @attempts[old @page].steps == steps_after(old @attempt(), typed)
+
+  // Only a line that asks for it turns the page, or ends the game.
+  claim if @page != old @page {
+    typed is ["next"] or (typed is ["play", number] and number.parse_digits(10) == @page + 1)
+  }
+
+  claim (result is none) == (typed is ["quit" | "exit"])
 
   lower = line.lower_ascii()
   words = lower.words().list()
@@ -56,6 +69,19 @@ pub fn Session.answer(edit self, line: Str) -> Text? {
   }
 }
 
+// Only undo and restart take work away, and only an allowed step on an unfinished cloth adds any.
+spec fn steps_after(attempt: Attempt, typed: [Str]) -> [Step] {
+  if typed is ["restart"] { return [] }
+  if typed is ["undo"] { return attempt.steps[..max(attempt.steps.size - 1, 0)] }
+  if notation.parse_step(typed) returns step
+      and allows(attempt.pattern.tools, attempt.pattern.blank, step)
+      and not attempt.cloth.is_finished() {
+    return attempt.steps + [step]
+  }
+
+  attempt.steps
+}
+
 fn Session.introduction(self) -> Text {
   page = book.pages[@page]
   chart = view.chart(page.pattern.tools.dyes)
@@ -65,6 +91,10 @@ fn Session.introduction(self) -> Text {
 
 fn Session.take_step(edit self, words: [Str]) -> Text {
   spec before = (old @attempt())
+
+  claim every at, attempt in old @attempts {
+    if at != old @page { @attempts[at] == attempt }
+  }
 
   // A line that's refused isn't a step, and a finished cloth takes no more.
   claim if fails or before.cloth.is_finished() { @attempts == old @attempts }
