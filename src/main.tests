@@ -17,6 +17,19 @@ test "lines may end in CR LF, and the last needs no ending" with scenarios {
   })
 }
 
+test "each line is answered once and in order, and a blank one ends nothing" with scenarios {
+  scenarios.run(main, autostart: false, () => {
+    var session = Session(), printed = "{session.greeting()}\n"
+    for line in ["cross c2", "rinse", "blue", "undo"] {
+      printed.add("{session.answer(line) else panic("the game ended")}\n")
+    }
+
+    blank = each("\n", " \t\n", "\r\n")
+    expect run_command("", input: "{blank}cross c2\nrinse\n{blank}{blank}blue\nundo\n")
+      == CommandResult { stdout: printed }
+  })
+}
+
 test "it takes no arguments" with scenarios {
   scenarios.run(main, autostart: false, () => {
     expect run_command("--help").stdout.contains("usage")
