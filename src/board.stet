@@ -102,7 +102,7 @@ table stamp_mark(is_wax: Bool, is_middle: Bool) -> Str {
 }
 
 fn side_by_side(panels: [Panel]) -> Text {
-  height = panels.map(panel => panel.lines.size).max() else 0
+  height = panels.map(panel => panel.lines.size).max() else panic("a board has its two grids")
   var text = ""
   for at in 0..height {
     pieces = panels.map(panel => if at < panel.lines.size {
