@@ -2,9 +2,15 @@
 
 ## Open questions about the spec
 - **Is a cloth finished while wax is still on it?** The spec doesn't say. Here it isn't: as in real
-  batik, the last step is to boil.
+  batik, the last step is to boil. If it were, every par would be one lower.
 - **Is boiling limited?** The spec says "occasionally". Here it isn't. Each boil counts as a step
-  against the pattern's par, and so does stamping again what it stripped.
+  against the pattern's par, and so does stamping again what it stripped. It could be
+  limited for each pattern instead. The book's recipes take up to three boils.
+- **Should a pattern stay finished after `restart`?** The spec has no restart. Here it doesn't, and
+  a restart can't be undone, so trying again for par gives up the finish that the player had. The
+  game could keep each pattern's best finish instead.
+- **Should `undo` take a number?** The spec has no undo. Here it doesn't, so after the hint "Undo 3
+  steps", `undo 3` is an unknown command, and the player has to type `undo` three times.
 
 ## Rules that must always hold
 1. A waxed square never changes color.
