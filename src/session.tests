@@ -85,6 +85,15 @@ test "a line that's refused says why" {
   expect last_answer("rinse") == "I don't know that command. Type help for the list.\n"
 }
 
+test "a mistyped step's example has the open pattern's first dye or stamp" {
+  expect last_answer("play 2, dip") == "Name one of the dyes, as in: dip yellow\n"
+  expect last_answer("play 2, stamp")
+    == "Name one of the stamps, and then a square, as in: stamp star c3\n"
+  expect last_answer("play 7, dip green") == "Name one of the dyes, as in: dip yellow\n"
+  expect last_answer("play 7, stamp leaf c3")
+    == "Name one of the stamps, and then a square, as in: stamp row c3\n"
+}
+
 test "only a step changes the cloth" {
   line =
     each("", "help", "hint", "chart", "look", "red", "gem c3", "cross f1", "boil c3", "undo twice")
