@@ -94,6 +94,54 @@ test "a mistyped step's example has the open pattern's first dye or stamp" {
     == "Name one of the stamps, and then a square, as in: stamp row c3\n"
 }
 
+// Finds the steps that are written out in full, wherever they are in the text.
+fn steps_named_in(text: Str) -> List<Step> {
+  words = text.words().map(word => word.trim_chars(ascii_set(".,:")))
+  var steps = List<Step>()
+  for at, word in words {
+    size = match word {
+      "stamp" => 3
+      "dip" => 2
+      "boil" => 1
+      else => continue
+    }
+
+    steps.push(notation.parse_step(words[at..].first_items(size)) catch _ { continue })
+  }
+
+  steps
+}
+
+// Types the step on a fresh cloth.
+fn expect_taken(page: Size, step: Step) {
+  line = notation.step_text(step)
+  expect last_answer("play {page + 1}, {line}").lines()[0] == "Step 1: {line}"
+}
+
+test "outside the help, the game only names steps that the open pattern takes" {
+  page = each(0..book.pages.size)
+  var session = Session()
+  _ = session.play("play {page + 1}")
+  commands = "stamp dip boil undo restart hint look chart patterns rinse".words().list()
+  tools = Stamp.all.map(stamp => stamp.name) + Dye.all.map(dye => dye.name)
+  var named = Set<Step>()
+  for first in commands + tools {
+    for rest in ["", "c3", "z9", "leaf c3", "red blue", "cross", "cross 3c"] {
+      named.extend(steps_named_in(session.play("restart, {first} {rest}")))
+    }
+  }
+
+  for step in named { expect_taken(page, step) }
+}
+
+test "the square that's suggested for a mistyped one is on the open pattern's cloth" {
+  page = each(0..book.pages.size)
+  stamp = book.pages[page].pattern.tools.stamps[0].name
+  (_, example) = last_answer("play {page + 1}, {stamp} 3c").cut_text("such as ")
+  square = (example else panic("there was no example")).trim_suffix(".\n")
+  expect_taken(page, notation.parse_step([stamp, square]))
+}
+
 test "only a step changes the cloth" {
   line =
     each("", "help", "hint", "chart", "look", "red", "gem c3", "cross f1", "boil c3", "undo twice")
