@@ -20,6 +20,7 @@
 4. A square is flagged as ruined when, and only when, no available dyes can bring it to its target.
 5. Every pattern can be made with the tools given.
 6. I'm never stuck without being told: while no square is flagged, the cloth can still be finished.
+7. The step that's suggested for a mistyped one is a step that the open pattern allows.
 
 ## Other rules
 - A stamp can't be turned. It may hang over the edge, but its middle has to be on the cloth.
@@ -32,5 +33,7 @@
   when the game ends.
 - `next` goes to the next unfinished pattern, and from the last goes round to the first.
 - The chart that's shown has only the pattern's dyes, and the colors that they can make.
+- The example for a mistyped dip or stamp has the open pattern's first dye or first stamp, in the
+  board's order. The examples in `help` are for the whole game.
 - Commands ignore capitals and spare spaces. A blank line prints nothing, and the end of the input
   is the same as `quit`. So is `exit`, and `?` is the same as `help`.

@@ -5,13 +5,7 @@ import ./stamps { Spot, Stamp }
 
 const column_letters = "abcdefghijklmnopqrstuvwxyz"
 
-pub table BadStep | message: Str {
-  unknown_word    | "I don't know that command. Type help for the list."
-  unknown_stamp   | "Name one of the stamps, and then a square, as in: stamp cross c3"
-  bad_square      | "Name one square for the stamp's middle, by letter and number, such as c3."
-  unknown_dye     | "Name one of the dyes, as in: dip blue"
-  partial_boil    | "A boil strips all the wax at once. Just type: boil"
-}
+pub type BadStep = unknown_word | unknown_stamp | bad_square | unknown_dye | partial_boil
 
 // Takes lower-case words. "stamp" and "dip" may be left out.
 pub fn parse_step(words: [Str]) -> Step {

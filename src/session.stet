@@ -62,7 +62,7 @@ pub fn Session.answer(edit self, line: Str) -> Text? {
     ["play", ..] => "Name a pattern from 1 to {book.pages.size}, as in: play 2\n"
     else => @take_step(words) catch e {
       match e {
-        BadStep(mistake) => "{mistake.message}\n"
+        BadStep(mistake) => view.bad_step(mistake, @attempt().pattern.tools)
         Refusal(reason) => view.refusal(reason, @attempt().pattern.tools)
       }
     }

@@ -6,7 +6,7 @@ import ./board
 import ./book
 import ./cloth { Square }
 import ./dyes { Color, Dye, mix }
-import ./notation
+import ./notation { BadStep }
 import ./pattern { Refusal, Tools }
 
 pub const welcome = """
@@ -88,6 +88,18 @@ fn ruin_report(ruined: [Square]) -> Text {
   }
 
   report + "Type undo to go back a step, or restart.\n"
+}
+
+// An example has the first of the pattern's own tools, so that the player can type it.
+pub fn bad_step(mistake: BadStep, tools: Tools) -> Text {
+  match mistake {
+    :unknown_word => "I don't know that command. Type help for the list.\n"
+    :unknown_stamp =>
+      "Name one of the stamps, and then a square, as in: stamp {tools.stamps[0].name} c3\n"
+    :bad_square => "Name one square for the stamp's middle, by letter and number, such as c3.\n"
+    :unknown_dye => "Name one of the dyes, as in: dip {tools.dyes[0].name}\n"
+    :partial_boil => "A boil strips all the wax at once. Just type: boil\n"
+  }
 }
 
 pub fn refusal(reason: Refusal, tools: Tools) -> Text {
