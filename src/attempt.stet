@@ -35,15 +35,17 @@ pub fn Attempt.take_step(edit self, step: Step) {
   @cloth = @cloth.after(step)
 }
 
-// Takes back the last step and returns it, or returns none if there isn't one.
-pub fn Attempt.undo(edit self) -> Step? {
-  claim old @steps == if result is some(step) { @steps + [step] } else { @steps }
-  claim (result is none) == (old @steps).is_empty()
+// Takes back the last `count` steps and returns them, or returns none if there aren't that many.
+pub fn Attempt.undo(edit self, count: Size) -> List<Step>? {
+  claim old @steps == if result is some(undone) { @steps + undone } else { @steps }
+  claim if result is some(undone) { undone.size == count }
+  claim (result is none) == (count > old @steps.size)
   claim @pattern == old @pattern
 
-  step = try @steps.pop()
+  if count > @steps.size { return none }
+  undone = @steps.split_off(@steps.size - count)
   @cloth = @pattern.blank.after_all(@steps)
-  step
+  undone
 }
 
 pub fn Attempt.is_ruined(self, square: Square) -> Bool {

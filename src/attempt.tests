@@ -38,11 +38,11 @@ test "a misplaced stamp ruins nothing until the bath, and undo takes the bath ba
   expect attempt.ruined_squares().map(square => notation.spot_name(square.spot))
     == ["b3", "d3", "c4"]
 
-  expect attempt.undo() == :dip(:blue)
+  expect attempt.undo(1) is some([:dip(:blue)])
   expect attempt.cloth.squares == before.squares
 }
 
 test "there's nothing to undo at the start" {
   var attempt = jasmine_after([])
-  expect attempt.undo() is none
+  expect attempt.undo(1) is none
 }

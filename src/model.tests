@@ -181,13 +181,27 @@ pub fn Game.answer(edit self, line: Str) -> List<Text> {
       @book[@page] = Work(@puzzle())
       @report("Here's a fresh cloth.")
     }
-    ["undo"] => {
-      step = @work().steps.pop() else return ["There's no step to take back."]
-      _ = @work().cloths.pop()
-      @report("Took back: {step}")
-    }
+    ["undo"] => @undo(1)
+    ["undo", number] => @undo(number.to_int() else panic("no number"))
     else => @take_step(line)
   }
+}
+
+fn Game.undo(edit self, count: Int) -> List<Text> {
+  taken = @work().steps.size
+  if count == 0 { return ["Name a number of steps, as in: undo 2"] }
+  if taken == 0 { return ["There's no step to take back."] }
+  if count > taken {
+    return ["You've only taken {taken} step{if taken > 1 { "s" } else { "" }}."]
+  }
+
+  last = copy @work().steps[taken - 1]
+  for _ in 0..count {
+    _ = @work().steps.pop()
+    _ = @work().cloths.pop()
+  }
+
+  @report(if count == 1 { "Took back: {last}" } else { "Took back {count} steps." })
 }
 
 fn Game.take_step(edit self, line: Str) -> List<Text> {

@@ -54,7 +54,9 @@ pub fn Session.answer(edit self, line: Str) -> Text? {
     ["look"] => @introduction()
     ["chart"] => view.chart(@attempt().pattern.tools.dyes)
     ["hint"] => @hint()
-    ["undo"] => @undo()
+    ["undo"] => @undo(1)
+    ["undo", number] if number.parse_size_clamped() is some(count) and count >= 1 => @undo(count)
+    ["undo", ..] => "Name a number of steps, as in: undo 2\n"
     ["restart"] => @restart()
     ["patterns"] => view.contents(@attempts, @page)
     ["next"] => @next()
@@ -73,6 +75,12 @@ pub fn Session.answer(edit self, line: Str) -> Text? {
 spec fn steps_after(attempt: Attempt, typed: [Str]) -> [Step] {
   if typed is ["restart"] { return [] }
   if typed is ["undo"] { return attempt.steps[..max(attempt.steps.size - 1, 0)] }
+  if typed is ["undo", number]
+      and number.parse_digits(10) is some(count)
+      and count <= attempt.steps.size {
+    return attempt.steps[..attempt.steps.size - count]
+  }
+
   if notation.parse_step(typed) returns step
       and allows(attempt.pattern.tools, attempt.pattern.blank, step)
       and not attempt.cloth.is_finished() {
@@ -124,8 +132,9 @@ fn Session.hint(self) -> Text {
   "It can be finished in {count}. Try: {notation.step_text(first)}\n"
 }
 
-fn Session.undo(edit self) -> Text {
-  step = @attempt().undo() else return "There's no step to take back.\n"
+fn Session.undo(edit self, count: Size) -> Text {
+  undone = @attempt().undo(count) else return view.too_few_steps(@attempt().steps.size)
+  [step] = undone else return @report("Took back {count} steps.")
   @report("Took back: {notation.step_text(step)}")
 }
 

@@ -60,6 +60,7 @@ test "help names every command" {
   words = last_answer(each("help", "?")).replace(",", " ").words().map(word => "{word}")
   commands = "stamp dip boil undo restart hint look chart patterns next play help quit"
   for command in commands.words() { expect words.has(command) }
+  expect last_answer("help").contains("undo 3")
 }
 
 test "quit and exit end the game" {
@@ -76,6 +77,46 @@ test "undo takes back a step, and restart takes back all of them" {
   expect last_answer("cross c3, blue, undo").starts_with("Took back: dip blue\n")
   expect last_answer("cross c3, blue, undo, look") == last_answer("cross c3, look")
   expect last_answer("cross c3, blue, boil, restart, look") == last_answer("look")
+}
+
+test "undo takes the number that a hint gives, and prints the board once" {
+  expect last_answer("cross c2, blue, boil, boil, undo 3")
+    == last_answer("cross c2").replace("Step 1: stamp cross c2", "Took back 3 steps.")
+  expect last_answer("cross c2, blue, boil, boil, undo 3, undo 1")
+    .starts_with("Took back: stamp cross c2\n")
+  expect last_answer("boil, cross c3,   UNDO  2 ").starts_with("Took back 2 steps.\n")
+  expect last_answer("cross c3, blue, boil, undo 2, look") == last_answer("cross c3, look")
+}
+
+test "undo 1 is the same as undo" {
+  before = each("look", "cross c2", "cross c3, blue, boil")
+  one = each("1", "01", "0".repeat(30) + "1")
+  expect last_answer("{before}, undo {one}") == last_answer("{before}, undo")
+}
+
+test "undo only takes one word of digits, worth 1 or more" {
+  var session = Session()
+  _ = session.play(each("look", "boil, cross c3", "cross c3, blue, boil"))
+  before = copy session
+  number = each("0", "00", "-1", "+1", "all", "1 2", "1.0", "1x", "٢", "9".repeat(30) + "x")
+  expect session.play("undo {number}") == "Name a number of steps, as in: undo 2\n"
+  expect session == before
+}
+
+test "undo takes back nothing if there aren't that many steps" {
+  (lines, taken, answer) = each(
+    ("look", 0, "There's no step to take back.\n"),
+    ("boil", 1, "You've only taken 1 step.\n"),
+    ("boil, cross c3", 2, "You've only taken 2 steps.\n"),
+    ("cross c3, blue, boil", 3, "You've only taken 3 steps.\n"),
+  )
+
+  var session = Session()
+  _ = session.play(lines)
+  before = copy session
+  number = each("{taken + 1}", "{Int.max_value()}", "18446744073709551617", "9".repeat(23))
+  expect session.play("undo {number}") == answer
+  expect session == before
 }
 
 test "a line that's refused says why" {
@@ -260,7 +301,7 @@ fn Pair.follow_recipe(edit self, steps_left: Size) {
 }
 
 // Each number chooses among the pattern's own tools or squares.
-type Move = stamp(u8, u8) | dip(u8) | boil | undo
+type Move = stamp(u8, u8) | dip(u8) | boil | undo | undo_several(u8)
 
 fn Move.line(self, puzzle: model.Puzzle) -> Text {
   width = puzzle.picture[0].size
@@ -272,6 +313,7 @@ fn Move.line(self, puzzle: model.Puzzle) -> Text {
     :dip(tool) => "dip {puzzle.dyes[Int(tool) % puzzle.dyes.size]}"
     :boil => "boil"
     :undo => "undo"
+    :undo_several(count) => "undo {count % 5}"
   }
 }
 
@@ -280,6 +322,21 @@ test "every cloth that's printed matches a plain model" (moves: List<Move>) {
   pair.play("play {1 + Sim.below(book.pages.size)}")
   for move in moves { pair.play(move.line(pair.game.puzzle())) }
   if not pair.game.is_in_play() { pair.play("hint") }
+}
+
+test "undo with a number leaves what that many single undos would" (moves: List<Move>) {
+  var pair = Pair()
+  pair.play("play {1 + Sim.below(book.pages.size)}")
+  pair.follow_recipe(Sim.below(3))
+  for move in moves { pair.play(move.line(pair.game.puzzle())) }
+
+  var one_by_one = copy pair.session
+  for count in 1..=pair.session.attempt().steps.size {
+    var at_once = copy pair.session
+    _ = at_once.play("undo {count}")
+    _ = one_by_one.play("undo")
+    expect at_once == one_by_one
+  }
 }
 
 type Command = look | chart | patterns | next | restart | undo | hint

@@ -97,7 +97,7 @@ test "from any start that isn't ruined, each step that it gives leaves one fewer
 
   for _ in 0..rng.below(6) {
     attempt.take_step(random_step(edit rng, attempt.pattern.tools, attempt.cloth))
-    if not attempt.ruined_squares().is_empty() { _ = attempt.undo() }
+    if not attempt.ruined_squares().is_empty() { _ = attempt.undo(1) }
   }
 
   var plan = shortest_finish(attempt) else panic("nothing is ruined")

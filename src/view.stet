@@ -24,7 +24,8 @@ pub const help = """
   "stamp" and "dip" may be left out. Finish with the right colors and no wax.
 
   These are free:
-    undo, restart    take back one step, or all of them
+    undo, undo 3     take back one step, or that many
+    restart          take back all of them
     hint             suggest the next step of a shortest way to finish
     look, chart      show the cloth again, or how the dyes combine
     patterns         list the patterns, and how far you are with each
@@ -108,6 +109,14 @@ pub fn refusal(reason: Refusal, tools: Tools) -> Text {
     :no_such_dye(dye) => "This pattern has no {dye.name} dye. Dyes: {dye_names(tools)}.\n"
     :off_the_cloth(spot) =>
       "{notation.spot_name(spot)} isn't on the cloth, and a stamp's middle has to be.\n"
+  }
+}
+
+pub fn too_few_steps(taken: Size) -> Text {
+  match taken {
+    0 => "There's no step to take back.\n"
+    1 => "You've only taken 1 step.\n"
+    else => "You've only taken {taken} steps.\n"
   }
 }
 

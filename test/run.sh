@@ -25,3 +25,15 @@ grep -q "Ruined, as blue can't become white: c2 b3 c3 d3 c4" out
 } | timeout 60 "$PROGRAM" | tail -n 5 > out
 grep -q 'Steps: 19999 ' out
 grep -q 'It can be finished in 13 more steps' out
+
+# Nor does taking all of it back at once, or asking for a number of 10 million digits.
+{
+  echo 'play 12'
+  awk 'BEGIN { for (i = 0; i < 10000; i++) print "star d4\nboil" }'
+  printf 'undo '
+  head -c 10000000 /dev/zero | tr '\0' 9
+  printf '\nundo 20000\n'
+} | timeout 60 "$PROGRAM" | tail -n 20 > out
+grep -q "You've only taken 20000 steps" out
+grep -q 'Took back 20000 steps' out
+grep -q 'Steps: 0 ' out
