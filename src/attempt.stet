@@ -8,6 +8,7 @@ pub type Attempt {
   pub readonly pattern: Pattern,
   pub readonly steps: List<Step>,
   pub readonly cloth: Cloth,
+  pub readonly best: Size?,  // The fewest steps that have ever finished the cloth.
 }
   // The player only ever uses the tools that are given.
   claim every step in @steps { allows(@pattern.tools, @pattern.blank, step) }
@@ -20,8 +21,9 @@ pub type Attempt {
 
 pub fn Attempt.new(take pattern: Pattern) -> Attempt {
   claim result.pattern == old pattern and result.steps.is_empty()
+  claim result.best is none
 
-  Attempt { cloth: pattern.blank, pattern, steps: [] }
+  Attempt { cloth: pattern.blank, pattern, steps: [], best: none }
 }
 
 // Fails with a pattern.Refusal.
@@ -33,6 +35,7 @@ pub fn Attempt.take_step(edit self, step: Step) {
   if @pattern.tools.refusal(@pattern.blank, step) is some(reason) { fail reason }
   @steps.push(step)
   @cloth = @cloth.after(step)
+  if @cloth.is_finished() { @best = min(@best else @steps.size, @steps.size) }
 }
 
 // Takes back the last `count` steps and returns them, or returns none if there aren't that many.
@@ -40,7 +43,7 @@ pub fn Attempt.undo(edit self, count: Size) -> List<Step>? {
   claim old @steps == if result is some(undone) { @steps + undone } else { @steps }
   claim if result is some(undone) { undone.size == count }
   claim (result is none) == (count > old @steps.size)
-  claim @pattern == old @pattern
+  claim @pattern == old @pattern and @best == old @best
 
   if count > @steps.size { return none }
   undone = @steps.split_off(@steps.size - count)

@@ -155,13 +155,20 @@ fn Work.progress(self) -> List<Text> {
 
 const already_finished = "This cloth is finished. Type next, or restart to try it again."
 
-pub type Game { book: List<Work>, page: Int = 0 }
+data Finish { page: Int, steps: Int }
+
+// Every finish is kept, apart from the work.
+pub type Game { book: List<Work>, page: Int = 0, finishes: List<Finish> = [] }
 
 pub fn Game.new(puzzles: [Puzzle]) -> Game { Game { book: puzzles.map(puzzle => Work(puzzle)) } }
 
 fn Game.work(self) -> edit Work { @book[@page] }
 
 pub fn Game.puzzle(self) -> read Puzzle { @book[@page].puzzle }
+
+fn Game.best(self, page: Int) -> Int? {
+  @finishes.filter(finish => finish.page == page).map(finish => finish.steps).min()
+}
 
 // Says whether a hint would need a search, which the model doesn't have.
 pub fn Game.is_in_play(self) -> Bool {
@@ -227,6 +234,10 @@ fn Game.take_step(edit self, line: Str) -> List<Text> {
 
   @work().cloths.push(cells)
   @work().steps.push(line)
+  if is_finished(@work().cells()) {
+    @finishes.push(Finish { page: @page, steps: @work().steps.size })
+  }
+
   @report("Step {@work().steps.size}: {line}")
 }
 
@@ -249,15 +260,19 @@ fn Game.turn_to(edit self, page: Int) -> List<Text> {
 
 fn Game.next_page(self) -> Int? {
   var unfinished = List<Int>()
-  for page, work in @book {
-    if not is_finished(work.cells()) { unfinished.push(page) }
+  for page in 0..@book.size {
+    if @best(page) is none { unfinished.push(page) }
   }
 
   unfinished.first_where(page => page > @page) else unfinished.first()
 }
 
 fn Game.farewell(self) -> Text {
-  at_par = @book.count(work => work.steps.size == work.puzzle.par)
+  var at_par = 0
+  for page, work in @book {
+    if @best(page) == work.puzzle.par { at_par += 1 }
+  }
+
   "You've made all {@book.size} patterns, {at_par} of them at par. Well done!"
 }
 
@@ -266,8 +281,9 @@ fn Game.contents(self) -> List<Text> {
   for page, work in @book {
     var line =
       "{if page == @page { "> " } else { "" }}{page + 1} {work.puzzle.title} par {work.puzzle.par}"
-    if is_finished(work.cells()) {
-      line.add(" finished in {work.steps.size}")
+    if @best(page) is some(best) {
+      line.add(" finished in {best}")
+      if not work.steps.is_empty() and not is_finished(work.cells()) { line.add(", begun again") }
     } else if not work.steps.is_empty() {
       line.add(" begun")
     }

@@ -139,7 +139,7 @@ fn Session.undo(edit self, count: Size) -> Text {
 }
 
 fn Session.restart(edit self) -> Text {
-  @attempts[@page] = Attempt(book.pages[@page].pattern)
+  _ = @attempt().undo(@attempt().steps.size)
   @report("Here's a fresh cloth.")
 }
 
@@ -160,11 +160,11 @@ fn Session.turn_to(edit self, page: Size) -> Text {
   @introduction()
 }
 
-// Looks onward from this page, and then from the front of the book.
+// Finds a pattern that has never been finished, onward from this page and then from the front.
 fn Session.next_unfinished(self) -> Size? {
   for ahead in 1..=@attempts.size {
     page = (@page + ahead) % @attempts.size
-    if not @attempts[page].cloth.is_finished() { return page }
+    if @attempts[page].best is none { return page }
   }
 
   none

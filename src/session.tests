@@ -220,6 +220,56 @@ test "the list of patterns says how far each is" {
   ]
 }
 
+fn Session.first_listed(edit self) -> Text { @play("patterns").lines()[0] }
+
+test "a finish outlasts restart, and a shorter one replaces it" {
+  var session = Session()
+  _ = session.play("boil, cross c3, blue, boil, restart")
+  expect session.first_listed() == "> 1  Jasmine       par 3   finished in 4"
+  expect session.play("look") == last_answer("look")
+  expect session.play("hint") == last_answer("hint")
+
+  expect session.play("cross c3") == last_answer("cross c3")
+  expect session.first_listed() == "> 1  Jasmine       par 3   finished in 4, begun again"
+  _ = session.play("blue, boil")
+  expect session.first_listed() == "> 1  Jasmine       par 3   finished in 3"
+}
+
+test "a finish outlasts undo, and a longer one doesn't replace it" {
+  var session = Session()
+  _ = session.play("cross c3, blue, boil, undo 2")
+  expect session.first_listed() == "> 1  Jasmine       par 3   finished in 3, begun again"
+  expect session.play("cross c3, blue, boil")
+    .ends_with("Finished in 4 steps. It can be done in 3.\nType next for Marigold.\n")
+  expect session.first_listed() == "> 1  Jasmine       par 3   finished in 3"
+}
+
+test "next passes over a pattern that was ever finished" {
+  var session = Session()
+  _ = session.play("play 2, bud c3, yellow, star c3, red, boil, restart")
+  expect session.play("play 1, cross c3, blue, boil").ends_with("Type next for Amethyst.\n")
+  expect session.play("undo, play 12, next").starts_with("Pattern 3 of 12")
+  expect session.play("patterns").lines()[..3] == [
+    "  1  Jasmine       par 3   finished in 3, begun again",
+    "  2  Marigold      par 5   finished in 5",
+    "> 3  Amethyst      par 8",
+  ]
+}
+
+test "the closing line goes by the best finishes, whatever is on the cloths" {
+  var session = Session()
+  _ = session.play("boil")
+  for page in book.pages {
+    for step in page.pattern.recipe { _ = session.play(notation.step_text(step)) }
+    _ = session.play("restart, next")
+  }
+
+  closing = "You've made all 12 patterns, 11 of them at par. Well done!\n"
+  expect session.play("next") == closing
+  expect session.play("play 2, boil, bud c3, yellow, star c3, red, boil").ends_with(closing)
+  expect session.play("play 1, cross c3, blue, boil").ends_with(closing.replace("11", "12"))
+}
+
 test "the whole book can be played through, within 80 columns" {
   var session = Session()
   var printed = session.greeting() + session.play("help") + session.play("boil")
@@ -342,11 +392,13 @@ test "undo with a number leaves what that many single undos would" (moves: List<
 type Command = look | chart | patterns | next | restart | undo | hint
 
 // Random steps seldom finish a cloth, so `recipe` starts again and goes to the end, or nearly.
+// `slow_recipe` wastes a few steps first, and always goes to the end.
 type Turn =
   | move(Move)
   | command(Command)
   | play(u8)
   | recipe(u8)
+  | slow_recipe(u8)
   | any_stamp(Stamp, u8, u8)
   | any_dye(Dye)
 
@@ -361,6 +413,11 @@ test "a whole game matches the model, across patterns and with refused steps" (t
       :recipe(steps_left) => {
         pair.play("restart")
         pair.follow_recipe(steps_left % 3)
+      }
+      :slow_recipe(wasted) => {
+        pair.play("restart")
+        for _ in 0..=wasted % 3 { pair.play("boil") }
+        pair.follow_recipe(0)
       }
       :any_stamp(stamp, column, row) =>
         pair.play("stamp {stamp.name} {model.square_name(column % 8, row % 8)}")

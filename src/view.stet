@@ -135,11 +135,12 @@ pub fn contents(attempts: [Attempt], open_page: Size) -> Text {
 }
 
 fn standing(attempt: Attempt) -> Text {
-  if attempt.steps.is_empty() { return "" }
-  if attempt.cloth.is_finished() { "finished in {attempt.steps.size}" } else { "begun" }
+  is_under_way = not attempt.steps.is_empty() and not attempt.cloth.is_finished()
+  best = attempt.best else return if is_under_way { "begun" } else { "" }
+  if is_under_way { "finished in {best}, begun again" } else { "finished in {best}" }
 }
 
 pub fn farewell(attempts: [Attempt]) -> Text {
-  at_par = attempts.count(attempt => attempt.steps.size <= attempt.pattern.par())
+  at_par = attempts.count(attempt => attempt.best is some(best) and best <= attempt.pattern.par())
   "You've made all {attempts.size} patterns, {at_par} of them at par. Well done!\n"
 }
