@@ -16,6 +16,8 @@ pub type Session { attempts: List<Attempt>, page: Size = 0, palette: ColorSuppor
   claim every at, attempt in @attempts { attempt.pattern == book.pages[at].pattern }
 
 pub fn Session.new(palette: ColorSupport = :plain) -> Session {
+  claim every attempt in result.attempts { attempt.steps.is_empty() and attempt.best is none }
+
   Session { attempts: book.pages.map(page => Attempt(page.pattern)), palette }
 }
 
@@ -37,6 +39,14 @@ pub fn Session.answer(edit self, line: Str) -> Text? {
 
   // A line does just this to the open pattern's steps, and they decide its cloth.
   claim @attempts[old @page].steps == steps_after(old @attempt(), typed)
+
+  // No line loses a best finish, or makes it worse.
+  claim every at, attempt in old @attempts {
+    if attempt.best is some(was) { @attempts[at].best is some(now) and now <= was }
+  }
+
+  // The best changes only to the steps of a real finish, and no shorter finish is missed.
+  claim @attempts[old @page].best == best_after(old @attempt(), @attempts[old @page])
 
   // Only a line that asks for it turns the page, or ends the game.
   claim if @page != old @page {
@@ -88,6 +98,16 @@ spec fn steps_after(attempt: Attempt, typed: [Str]) -> [Step] {
   }
 
   attempt.steps
+}
+
+// Only a step that finishes the cloth can set a best.
+spec fn best_after(was: Attempt, now: Attempt) -> Int? {
+  has_just_finished = now.steps.size > was.steps.size and now.cloth.is_finished()
+  if not has_just_finished or (was.best is some(best) and best <= now.steps.size) {
+    return was.best
+  }
+
+  now.steps.size
 }
 
 fn Session.introduction(self) -> Text {
