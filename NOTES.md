@@ -1,9 +1,7 @@
 # Notes
 
 ## Open questions about the spec
-- **Should a hint's count lose its comma?** From 1,000 steps on, a hint says "Undo 1,000 steps", but
-  `undo` only takes digits, so the player has to type `undo 1000`. The hint could print 1000, as the
-  board and `undo` do, or `undo` could take commas.
+None.
 
 ## Rules that must always hold
 1. A waxed square never changes color.
@@ -17,17 +15,20 @@
 8. A pattern's best finish is the fewest steps in which I really finished it. Nothing that I type
    loses it or makes it worse.
 9. `undo N` leaves just what N single undos would. If it's refused, it changes nothing.
+10. Stopping and starting again with the same FILE changes no later answer. Whatever I've seen
+    answered is saved, and FILE is a whole save, even if the game is killed.
+11. No file gives me a cloth or a best finish that I couldn't have made by playing.
+12. A FILE that's refused is left exactly as it was.
 
 ## Other rules
 - A cloth is finished only once it's bare. Boils are unlimited.
 - A stamp can't be turned. It may hang over the edge, but its middle has to be on the cloth.
 - Each stamp, dip and boil is one step, even if it changes nothing. A line that's refused isn't one,
-  and hints and undo cost nothing.
+  and hints, undo, `steps` and `best` cost nothing.
 - A ruined cloth can still be worked on. A finished one takes no more steps until undo or restart.
 - Under the board, each kind of ruin (a color, and the target that it can't become) has a line,
   which names its first eight squares and counts the rest.
-- Every pattern is open from the start, and keeps its work while another is open. Nothing is saved
-  when the game ends.
+- Every pattern is open from the start, and keeps its work while another is open.
 - `patterns` shows a pattern's best finish, as "finished in 4", and adds ", begun again" if its
   cloth has steps and isn't finished. The board, the lines under it and hints are about the cloth as
   it is now.
@@ -37,8 +38,29 @@
 - `undo N` prints the board once, and works on a finished cloth too. N is one word of digits, worth
   1 or more, and `undo 1` is the same as `undo`. Anything else after `undo` is asked for a number,
   whatever is on the cloth. If N is more than the steps taken, however large, none is taken back.
+- A count of steps has no commas, so a hint's "Undo 1000 steps" can be typed back.
+- `steps` and `best` list the open pattern's steps as "Step 1: stamp bud c3", or say that there are
+  none. With a word after it, either is an unknown command. Of two equally short finishes, the
+  earlier stays the best.
 - The chart that's shown has only the pattern's dyes, and the colors that they can make.
 - The example for a mistyped dip or stamp has the open pattern's first dye or first stamp, in the
   board's order. The examples in `help` are for the whole game.
 - Commands ignore capitals and spare spaces. A blank line prints nothing, and the end of the input
   is the same as `quit`. So is `exit`, and `?` is the same as `help`.
+
+## Other rules for `--save FILE`
+- Without the option, no file is touched. If FILE is missing or blank, a new game starts.
+- FILE is written at the start, and whenever a line changes what it holds, before that line's answer
+  is printed. It always has `open`, and then each pattern's `best` and `cloth`, if they have steps.
+- Reading ignores blank lines, capitals, spare spaces, Windows line ends and a byte-order mark. A
+  step may have any form that could be typed. Lines after the first may come in any order, and
+  without `open`, pattern 1 is open.
+- A finished `cloth` becomes the best if there's none or it's shorter. On a tie, the `best` line stays.
+- FILE is refused for a wrong first line, a line of no known form, a line with no steps, a pattern
+  that isn't in the book, a second `open`, a pattern's second `best` or `cloth`, a step that the game
+  wouldn't take, or a `best` that doesn't finish. A spare comma counts as a step that can't be read.
+- A refusal prints nothing on standard output, and exits with 1. Standard error names FILE, its first
+  bad line (counting blank ones) and what's wrong with it.
+- FILE is refused with the reason but no line if it can't be read or written, or if another running
+  game is using it. A game that was killed isn't using it.
+- If a later save fails, standard error says so in place of that line's answer, and the exit code is 1.
