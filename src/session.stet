@@ -142,11 +142,8 @@ fn Session.take_step(edit self, words: [Str]) -> Text {
 }
 
 fn Session.hint(self) -> Text {
-  steps = solver.shortest_finish(@attempt()) else {
-    count = @attempt().steps_since_ruin().with_noun("step", "steps")
-    return "Dye doesn't come out. Undo {count} to save this cloth, or restart.\n"
-  }
-
+  steps =
+    solver.shortest_finish(@attempt()) else return view.undo_hint(@attempt().steps_since_ruin())
   first = steps.first() else return already_finished
   count = steps.size.with_noun("more step", "more steps")
   "It can be finished in {count}. Try: {notation.step_text(first)}\n"

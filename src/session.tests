@@ -295,6 +295,13 @@ test "a hint for a ruined cloth says how far to go back" {
   expect last_answer("cross c2, blue, boil, blue, hint").contains("Undo 3 steps to")
 }
 
+test "a hint's count has no comma, so undo takes it" {
+  var session = Session()
+  expect session.play("cross c2, blue, {"boil, ".repeat(999)} hint")
+    == "Dye doesn't come out. Undo 1000 steps to save this cloth, or restart.\n"
+  expect session.play("undo 1000, look") == last_answer("cross c2, look")
+}
+
 test "typing each hint makes every pattern at par" {
   page = each(0..book.pages.size)
   var session = Session(), last = session.play("play {page + 1}")

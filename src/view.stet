@@ -112,6 +112,12 @@ pub fn refusal(reason: Refusal, tools: Tools) -> Text {
   }
 }
 
+// The count has no commas, since undo only takes digits.
+pub fn undo_hint(count: Size) -> Text {
+  steps = if count == 1 { "step" } else { "steps" }
+  "Dye doesn't come out. Undo {count} {steps} to save this cloth, or restart.\n"
+}
+
 pub fn too_few_steps(taken: Size) -> Text {
   match taken {
     0 => "There's no step to take back.\n"
