@@ -8,7 +8,7 @@ pub type Attempt {
   pub readonly pattern: Pattern,
   pub readonly steps: List<Step>,
   pub readonly cloth: Cloth,
-  pub readonly best: Size?,  // The fewest steps that have ever finished the cloth.
+  pub readonly best: List<Step>?,  // The shortest finish so far, and on a tie the earlier.
 }
   // The player only ever uses the tools that are given.
   claim every step in @steps { allows(@pattern.tools, @pattern.blank, step) }
@@ -35,7 +35,9 @@ pub fn Attempt.take_step(edit self, step: Step) {
   if @pattern.tools.refusal(@pattern.blank, step) is some(reason) { fail reason }
   @steps.push(step)
   @cloth = @cloth.after(step)
-  if @cloth.is_finished() { @best = min(@best else @steps.size, @steps.size) }
+  if @cloth.is_finished() and (@best is not some(best) or @steps.size < best.size) {
+    @best = @steps
+  }
 }
 
 // Takes back the last `count` steps and returns them, or returns none if there aren't that many.

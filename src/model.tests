@@ -155,7 +155,7 @@ fn Work.progress(self) -> List<Text> {
 
 const already_finished = "This cloth is finished. Type next, or restart to try it again."
 
-data Finish { page: Int, steps: Int }
+data Finish { page: Int, steps: List<Text> }
 
 // Every finish is kept, apart from the work.
 pub type Game { book: List<Work>, page: Int = 0, finishes: List<Finish> = [] }
@@ -167,7 +167,7 @@ fn Game.work(self) -> edit Work { @book[@page] }
 pub fn Game.puzzle(self) -> read Puzzle { @book[@page].puzzle }
 
 fn Game.best(self, page: Int) -> Int? {
-  @finishes.filter(finish => finish.page == page).map(finish => finish.steps).min()
+  @finishes.filter(finish => finish.page == page).map(finish => finish.steps.size).min()
 }
 
 // Says whether a hint would need a search, which the model doesn't have.
@@ -181,6 +181,8 @@ pub fn Game.answer(edit self, line: Str) -> List<Text> {
     ["look"] => @look()
     ["chart"] => chart(@puzzle().dyes)
     ["patterns"] => @contents()
+    ["steps"] => if @work().steps.is_empty() { ["No steps yet."] } else { listed(@work().steps) }
+    ["best"] => @best_finish()
     ["hint"] => [@hint()]
     ["play", number] => @turn_to((number.to_int() else panic("no number")) - 1)
     ["next"] => if @next_page() is some(page) { @turn_to(page) } else { [@farewell()] }
@@ -192,6 +194,24 @@ pub fn Game.answer(edit self, line: Str) -> List<Text> {
     ["undo", number] => @undo(number.to_int() else panic("no number"))
     else => @take_step(line)
   }
+}
+
+fn listed(steps: [Text]) -> List<Text> {
+  List.filled_by(steps.size, at => "Step {at + 1}: {steps[at]}")
+}
+
+// Finds the earliest of the page's shortest finishes.
+fn Game.best_steps(self, page: Int) -> List<Text> {
+  for finish in @finishes {
+    if finish.page == page and @best(page) == finish.steps.size { return finish.steps }
+  }
+
+  []
+}
+
+fn Game.best_finish(self) -> List<Text> {
+  count = @best(@page) else return ["You haven't finished this pattern yet."]
+  ["Your best is {count} steps (par {@puzzle().par}):"] + listed(@best_steps(@page))
 }
 
 fn Game.undo(edit self, count: Int) -> List<Text> {
@@ -234,9 +254,7 @@ fn Game.take_step(edit self, line: Str) -> List<Text> {
 
   @work().cloths.push(cells)
   @work().steps.push(line)
-  if is_finished(@work().cells()) {
-    @finishes.push(Finish { page: @page, steps: @work().steps.size })
-  }
+  if is_finished(@work().cells()) { @finishes.push(Finish { page: @page, steps: @work().steps }) }
 
   @report("Step {@work().steps.size}: {line}")
 }

@@ -42,7 +42,7 @@ pub fn Session.answer(edit self, line: Str) -> Text? {
 
   // No line loses a best finish, or makes it worse.
   claim every at, attempt in old @attempts {
-    if attempt.best is some(was) { @attempts[at].best is some(now) and now <= was }
+    if attempt.best is some(was) { @attempts[at].best is some(now) and now.size <= was.size }
   }
 
   // The best changes only to the steps of a real finish, and no shorter finish is missed.
@@ -68,6 +68,8 @@ pub fn Session.answer(edit self, line: Str) -> Text? {
     ["undo", number] if number.parse_size_clamped() is some(count) and count >= 1 => @undo(count)
     ["undo", ..] => "Name a number of steps, as in: undo 2\n"
     ["restart"] => @restart()
+    ["steps"] => view.steps_taken(@attempt())
+    ["best"] => view.best_finish(@attempt())
     ["patterns"] => view.contents(@attempts, @page)
     ["next"] => @next()
     ["play", number] if page_numbered(number) is some(page) => @turn_to(page)
@@ -100,14 +102,14 @@ spec fn steps_after(attempt: Attempt, typed: [Str]) -> [Step] {
   attempt.steps
 }
 
-// Only a step that finishes the cloth can set a best.
-spec fn best_after(was: Attempt, now: Attempt) -> Int? {
+// Only a step that finishes the cloth can set a best, and a tie doesn't.
+spec fn best_after(was: Attempt, now: Attempt) -> List<Step>? {
   has_just_finished = now.steps.size > was.steps.size and now.cloth.is_finished()
-  if not has_just_finished or (was.best is some(best) and best <= now.steps.size) {
+  if not has_just_finished or (was.best is some(best) and best.size <= now.steps.size) {
     return was.best
   }
 
-  now.steps.size
+  now.steps
 }
 
 fn Session.introduction(self) -> Text {

@@ -58,7 +58,7 @@ test "the game opens on the first pattern" {
 
 test "help names every command" {
   words = last_answer(each("help", "?")).replace(",", " ").words().map(word => "{word}")
-  commands = "stamp dip boil undo restart hint look chart patterns next play help quit"
+  commands = "stamp dip boil undo restart hint look chart steps best patterns next play help quit"
   for command in commands.words() { expect words.has(command) }
   expect last_answer("help").contains("undo 3")
 }
@@ -244,6 +244,42 @@ test "a finish outlasts undo, and a longer one doesn't replace it" {
   expect session.first_listed() == "> 1  Jasmine       par 3   finished in 3"
 }
 
+test "steps lists the open cloth's steps, spelled in full" {
+  expect last_answer("steps") == "No steps yet.\n"
+  expect last_answer("cross c2, play 2, steps") == "No steps yet.\n"
+  expect last_answer("cross c2, play 2, bud c3, yellow, boil, undo, steps")
+    == "Step 1: stamp bud c3\nStep 2: dip yellow\n"
+}
+
+test "best lists the open pattern's shortest finish, and on a tie the earlier" {
+  var session = Session()
+  expect session.play("best") == "You haven't finished this pattern yet.\n"
+  expect session.play("cross c3, blue, blue, boil, restart, boil, cross c3, blue, boil, best")
+    == """
+      Your best is 4 steps (par 3):
+      Step 1: stamp cross c3
+      Step 2: dip blue
+      Step 3: dip blue
+      Step 4: boil
+
+      """
+  expect session.play("steps")
+    == "Step 1: boil\nStep 2: stamp cross c3\nStep 3: dip blue\nStep 4: boil\n"
+  expect session.play("restart, cross c3, blue, boil, undo 2, best")
+    == "Your best is 3 steps (par 3):\nStep 1: stamp cross c3\nStep 2: dip blue\nStep 3: boil\n"
+  expect session.play("play 2, best") == "You haven't finished this pattern yet.\n"
+}
+
+test "steps and best are free, and take no word after them" {
+  var session = Session()
+  _ = session.play(each("cross c2", "cross c3, blue, boil"))
+  before = copy session
+  _ = session.play("steps, best")
+  expect session.play(each("steps 2", "best 1"))
+    == "I don't know that command. Type help for the list.\n"
+  expect session == before
+}
+
 test "next passes over a pattern that was ever finished" {
   var session = Session()
   _ = session.play("play 2, bud c3, yellow, star c3, red, boil, restart")
@@ -396,7 +432,7 @@ test "undo with a number leaves what that many single undos would" (moves: List<
   }
 }
 
-type Command = look | chart | patterns | next | restart | undo | hint
+type Command = look | chart | steps | best | patterns | next | restart | undo | hint
 
 // Random steps seldom finish a cloth, so `recipe` starts again and goes to the end, or nearly.
 // `slow_recipe` wastes a few steps first, and always goes to the end.
@@ -441,7 +477,7 @@ test "the book can be finished out of order, and a finished pattern can be opene
     for line in ["play {page}", "next", "play {page}", "chart"] { pair.play(line) }
     if page % 5 == 0 { pair.play("boil") }
     pair.follow_recipe(0)
-    for line in ["boil", "hint", "look", "patterns", "next"] { pair.play(line) }
+    for line in ["boil", "hint", "look", "steps", "best", "patterns", "next"] { pair.play(line) }
   }
 
   for line in ["undo", "next", "play 1", "next", "boil", "restart", "patterns"] { pair.play(line) }

@@ -4,7 +4,7 @@ import unicode
 import ./attempt { Attempt }
 import ./board
 import ./book
-import ./cloth { Square }
+import ./cloth { Square, Step }
 import ./dyes { Color, Dye, mix }
 import ./notation { BadStep }
 import ./pattern { Refusal, Tools }
@@ -28,6 +28,7 @@ pub const help = """
     restart          take back all of them
     hint             suggest the next step of a shortest way to finish
     look, chart      show the cloth again, or how the dyes combine
+    steps, best      list the steps on this cloth, or those of your best finish
     patterns         list the patterns, and how far you are with each
     next, play 5     go to the next unfinished pattern, or to that one
     help, quit
@@ -128,6 +129,21 @@ pub fn too_few_steps(taken: Size) -> Text {
 
 fn dye_names(tools: Tools) -> Text { tools.dyes.map(dye => dye.name).join(", ") }
 
+pub fn steps_taken(attempt: Attempt) -> Text {
+  if attempt.steps.is_empty() { "No steps yet.\n" } else { numbered(attempt.steps) }
+}
+
+pub fn best_finish(attempt: Attempt) -> Text {
+  best = attempt.best else return "You haven't finished this pattern yet.\n"
+  "Your best is {best.size} steps (par {attempt.pattern.par()}):\n{numbered(best)}"
+}
+
+fn numbered(steps: [Step]) -> Text {
+  var lines = ""
+  for at, step in steps { lines.add("Step {at + 1}: {notation.step_text(step)}\n") }
+  lines
+}
+
 // Lists the book's patterns, given the attempt at each.
 pub fn contents(attempts: [Attempt], open_page: Size) -> Text {
   var rows = List<List<Text>>()
@@ -143,10 +159,11 @@ pub fn contents(attempts: [Attempt], open_page: Size) -> Text {
 fn standing(attempt: Attempt) -> Text {
   is_under_way = not attempt.steps.is_empty() and not attempt.cloth.is_finished()
   best = attempt.best else return if is_under_way { "begun" } else { "" }
-  if is_under_way { "finished in {best}, begun again" } else { "finished in {best}" }
+  if is_under_way { "finished in {best.size}, begun again" } else { "finished in {best.size}" }
 }
 
 pub fn farewell(attempts: [Attempt]) -> Text {
-  at_par = attempts.count(attempt => attempt.best is some(best) and best <= attempt.pattern.par())
+  at_par =
+    attempts.count(attempt => attempt.best is some(best) and best.size <= attempt.pattern.par())
   "You've made all {attempts.size} patterns, {at_par} of them at par. Well done!\n"
 }
