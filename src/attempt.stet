@@ -1,7 +1,7 @@
 // One player's work on one pattern.
 import ./cloth { Cloth, Square, Step, square_after_all }
 import ./dyes { Dye, holds }
-import ./pattern { Pattern, allows, finishes }
+import ./pattern { Pattern, Refusal, allows, finishes }
 import ./ruin
 
 pub type Attempt {
@@ -35,9 +35,7 @@ pub fn Attempt.take_step(edit self, step: Step) {
   if @pattern.tools.refusal(@pattern.blank, step) is some(reason) { fail reason }
   @steps.push(step)
   @cloth = @cloth.after(step)
-  if @cloth.is_finished() and (@best is not some(best) or @steps.size < best.size) {
-    @best = @steps
-  }
+  if @cloth.is_finished() { @best = shorter(@best.take(), @steps) }
 }
 
 // Takes back the last `count` steps and returns them, or returns none if there aren't that many.
@@ -51,6 +49,42 @@ pub fn Attempt.undo(edit self, count: Size) -> List<Step>? {
   undone = @steps.split_off(@steps.size - count)
   @cloth = @pattern.blank.after_all(@steps)
   undone
+}
+
+// Why saved steps couldn't have come from playing. Steps are numbered from 1.
+pub type Unplayable = refused(Size, Refusal) | after_the_finish(Size) | unfinished
+
+// Plays the steps on a fresh cloth, as a player would have had to.
+fn replay(take pattern: Pattern, steps: [Step]) -> Attempt {
+  var attempt = Attempt(pattern)
+  for at, step in steps {
+    if attempt.cloth.is_finished() { fail Unplayable.after_the_finish(at + 1) }
+    attempt.take_step(step) catch refusal { fail Unplayable.refused(at + 1, refusal) }
+  }
+
+  attempt
+}
+
+// Puts saved steps on the cloth. If they finish it, they count as the latest finish.
+pub fn Attempt.restore_cloth(edit self, steps: [Step]) {
+  played = replay(@pattern, steps)
+  self = Attempt { ..played, best: shorter(@best, played.best) }
+}
+
+// A saved best counts as the earliest finish.
+pub fn Attempt.restore_best(edit self, steps: [Step]) {
+  played = replay(@pattern, steps)
+  if not played.cloth.is_finished() { fail Unplayable.unfinished }
+  @best = shorter(played.best, @best)
+}
+
+// Chooses between two finishes, either of which may be missing. On a tie, the earlier stays.
+fn shorter(take earlier: List<Step>?, take later: List<Step>?) -> List<Step>? {
+  if earlier is some(first) and (later is not some(second) or first.size <= second.size) {
+    earlier
+  } else {
+    later
+  }
 }
 
 pub fn Attempt.is_ruined(self, square: Square) -> Bool {

@@ -11,7 +11,11 @@ import ./view
 const already_finished = "This cloth is finished. Type next, or restart to try it again.\n"
 
 // There's an attempt for each page of the book, so turning to another loses no work.
-pub type Session { attempts: List<Attempt>, page: Size = 0, palette: ColorSupport }
+pub type Session {
+  pub readonly attempts: List<Attempt>,
+  pub readonly page: Size = 0,
+  palette: ColorSupport,
+}
   claim @page < @attempts.size and @attempts.size == book.pages.size
   claim every at, attempt in @attempts { attempt.pattern == book.pages[at].pattern }
 
@@ -19,6 +23,21 @@ pub fn Session.new(palette: ColorSupport = :plain) -> Session {
   claim every attempt in result.attempts { attempt.steps.is_empty() and attempt.best is none }
 
   Session { attempts: book.pages.map(page => Attempt(page.pattern)), palette }
+}
+
+pub fn Session.restore_page(edit self, page: Size) {
+  require page < @attempts.size
+
+  @page = page
+}
+
+// These two fail with an attempt.Unplayable.
+pub fn Session.restore_cloth(edit self, page: Size, steps: [Step]) {
+  @attempts[page].restore_cloth(steps)
+}
+
+pub fn Session.restore_best(edit self, page: Size, steps: [Step]) {
+  @attempts[page].restore_best(steps)
 }
 
 fn Session.attempt(self) -> edit Attempt { @attempts[@page] }
@@ -167,7 +186,7 @@ fn Session.report(self, headline: Str) -> Text {
   if @attempt().cloth.is_finished() { report + @what_is_next() } else { report }
 }
 
-fn page_numbered(word: Str) -> Size? {
+pub fn page_numbered(word: Str) -> Size? {
   number = try word.parse_digits(10)
   if 1 <= number <= book.pages.size { number - 1 } else { none }
 }

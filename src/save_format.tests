@@ -1,0 +1,113 @@
+// Plays the lines, which have commas between them.
+fn game_after(lines: Str) -> Session {
+  var game = Session()
+  for line in lines.split(',') { _ = game.answer(line) }
+  game
+}
+
+// Reads these lines, under a good first line.
+fn decode_lines(lines: [Str]) -> Session { decode("wax-before-dye 1\n{lines.join("\n")}") }
+
+fn refusal(text: Str) -> Text {
+  _ = decode(text) catch e { return "{e.number}: {e.reason()}" }
+  "accepted"
+}
+
+test "a save has the open pattern, and then each pattern's best and cloth" {
+  expect encode(Session()) == "wax-before-dye 1\nopen 1\n"
+
+  game = game_after("play 2, bud c3, yellow, play 1, cross c3, blue, boil, restart, boil, play 2")
+  saved = """
+    wax-before-dye 1
+    open 2
+    best 1: stamp cross c3, dip blue, boil
+    cloth 1: boil
+    cloth 2: stamp bud c3, dip yellow
+
+    """
+  expect encode(game) == saved
+  expect decode(saved) == game
+}
+
+test "a blank text, or just the first line, is a new game" {
+  expect decode(each("", "\n", " \t\r\n\r\n", "wax-before-dye 1", "\u{feff}")) == Session()
+}
+
+test "reading ignores blank lines, capitals, spare spaces, line ends and order" {
+  text =
+    "\r\n Wax-Before-Dye  1\r\n\tCLOTH  02 :Bud C3,dip  yellow \r\n \r\nOpen  2 \r\ncloth 1:boil"
+  expect decode(each("", "\u{feff}") + text) == game_after("boil, play 2, bud c3, yellow")
+}
+
+test "without open, the first pattern is open" {
+  expect decode_lines(["cloth 2: yellow"]) == game_after("play 2, yellow, play 1")
+}
+
+test "a finished cloth becomes the best if there's none, or it's shorter" {
+  (short, long, other) =
+    ("cross c3, blue, boil", "boil, cross c3, blue, boil", "cross c3, blue, blue, boil")
+  expect decode_lines(["cloth 1: {long}"]) == game_after(long)
+
+  (best, cloth) = each((short, long), (long, short), (long, other), (other, long))
+  lines = ["best 1: {best}", "cloth 1: {cloth}"]
+  expect decode_lines(each(lines[..].map(line => line[..]), [lines[1], lines[0]]))
+    == game_after("{best}, restart, {cloth}")
+}
+
+test "the first line has to name the format" {
+  first =
+    each("wax-before-dye", "wax-before-dye 2", "wax-before-dye 01", "wax-before-dye 1 1", "open 1")
+  expect refusal("\n{first}\nwax-before-dye 1\n") == "2: A save has to begin with: wax-before-dye 1"
+}
+
+test "any other line has to have one of the three forms" {
+  line = each(
+    "wax-before-dye 1",
+    "open",
+    "open 1 2",
+    "open 1:",
+    "open 1: boil",
+    "cloth 1",
+    "cloth: boil",
+    "cloth 1 boil",
+    "best 1 2: boil",
+    "boil",
+    ":",
+  )
+  expect refusal("wax-before-dye 1\n{line}")
+    == "2: Expected \"open N\", \"best N: STEPS\" or \"cloth N: STEPS\"."
+}
+
+test "a pattern has to be in the book" {
+  number = each("0", "13", "-1", "+1", "two", "18446744073709551617")
+  line = each("open {number}", "best {number}: boil", "cloth {number}: boil")
+  expect refusal("wax-before-dye 1\n{line}") == "2: The book only has patterns 1 to 12."
+}
+
+test "a line that comes twice is bad the second time" {
+  line = each("open 1", "best 1: cross c3, blue, boil", "cloth 1: boil")
+  again = line.replace("1", each("1", "01"))
+  expect refusal("wax-before-dye 1\n{line}\ncloth 2: boil\n\n{again}\n{line}")
+    == "5: This was already given further up."
+}
+
+test "every step has to be one that the game would take" {
+  (steps, reason) = each(
+    (" ", "There are no steps after the colon."),
+    (",", "Step 1 can't be read as a stamp, a dip or a boil."),
+    ("boil,", "Step 2 can't be read as a stamp, a dip or a boil."),
+    ("boil, undo", "Step 2 can't be read as a stamp, a dip or a boil."),
+    ("boil: boil", "Step 1 can't be read as a stamp, a dip or a boil."),
+    ("boil, red", "Step 2 isn't allowed. This pattern has no red dye. Dyes: blue."),
+    ("gem c3", "Step 1 isn't allowed. This pattern has no gem stamp. Stamps: cross."),
+    ("cross f1", "Step 1 isn't allowed. f1 isn't on the cloth, and a stamp's middle has to be."),
+    ("cross c3, blue, boil, boil", "Step 4 comes after the cloth is finished."),
+  )
+
+  expect refusal("wax-before-dye 1\n{each("best", "cloth")} 1:{steps}") == "2: {reason}"
+}
+
+test "a best has to finish its pattern, and only the first bad line is named" {
+  expect refusal("wax-before-dye 1\nopen 1\n\nbest 1: stamp cross c3, dip blue\nopen 2\n")
+    == "4: These steps don't finish the pattern."
+}
