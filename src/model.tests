@@ -318,3 +318,17 @@ fn Game.hint(self) -> Text {
   steps = if count == 1 { "step" } else { "steps" }
   "Dye doesn't come out. Undo {count} {steps} to save this cloth, or restart."
 }
+
+// The text of a save.
+pub fn Game.save(self) -> Text {
+  var text = "wax-before-dye 1\nopen {@page + 1}\n"
+  for page, work in @book {
+    if @best(page) is not none {
+      text.add("best {page + 1}: {@best_steps(page).join(", ")}\n")
+    }
+
+    if work.steps.size > 0 { text.add("cloth {page + 1}: {work.steps.join(", ")}\n") }
+  }
+
+  text
+}

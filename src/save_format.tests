@@ -111,3 +111,19 @@ test "a best has to finish its pattern, and only the first bad line is named" {
   expect refusal("wax-before-dye 1\nopen 1\n\nbest 1: stamp cross c3, dip blue\nopen 2\n")
     == "4: These steps don't finish the pattern."
 }
+
+test "a damaged save is refused at one of its lines, or is a game that saves and reads back" (
+  at: u8,
+  removed: u8,
+  inserted: Text,
+) {
+  saved = encode(game_after("cross c3, blue, boil, undo, play 12, star d4, red"))
+  from = Int(at) % saved.size
+  damaged = "{saved[..from]}{inserted}{saved[min(from + removed % 8, saved.size)..]}"
+  game = decode(damaged) catch e {
+    expect not damaged.lines()[e.number - 1].is_blank()
+    return
+  }
+
+  expect decode(encode(game)) == game
+}

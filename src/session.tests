@@ -1,6 +1,7 @@
 import sim
 import ./dyes { Dye }
 import ./model
+import ./save_format
 import ./stamps { Stamp }
 
 // Plays the lines, which have commas between them, and returns the answer to the last.
@@ -393,6 +394,16 @@ fn Pair.follow_recipe(edit self, steps_left: Size) {
   for step in recipe[..recipe.size - steps_left] { @play(notation.step_text(step)) }
 }
 
+// The game goes on from its save, and the model as if it had never stopped.
+fn Pair.stop_and_resume(edit self) {
+  saved = save_format.encode(@session)
+  expect saved == @game.save()
+
+  resumed = save_format.decode(saved)
+  expect resumed == @session
+  @session = resumed
+}
+
 // Each number chooses among the pattern's own tools or squares.
 type Move = stamp(u8, u8) | dip(u8) | boil | undo | undo_several(u8)
 
@@ -444,6 +455,7 @@ type Turn =
   | slow_recipe(u8)
   | any_stamp(Stamp, u8, u8)
   | any_dye(Dye)
+  | stop_and_resume
 
 test "a whole game matches the model, across patterns and with refused steps" (turns: List<Turn>) {
   var pair = Pair()
@@ -465,9 +477,11 @@ test "a whole game matches the model, across patterns and with refused steps" (t
       :any_stamp(stamp, column, row) =>
         pair.play("stamp {stamp.name} {model.square_name(column % 8, row % 8)}")
       :any_dye(dye) => pair.play("dip {dye.name}")
+      :stop_and_resume => pair.stop_and_resume()
     }
   }
 
+  pair.stop_and_resume()
   pair.play("patterns")
 }
 
@@ -477,8 +491,74 @@ test "the book can be finished out of order, and a finished pattern can be opene
     for line in ["play {page}", "next", "play {page}", "chart"] { pair.play(line) }
     if page % 5 == 0 { pair.play("boil") }
     pair.follow_recipe(0)
+    pair.stop_and_resume()
     for line in ["boil", "hint", "look", "steps", "best", "patterns", "next"] { pair.play(line) }
   }
 
   for line in ["undo", "next", "play 1", "next", "boil", "restart", "patterns"] { pair.play(line) }
+}
+
+// Steps for a line of a save. Random ones seldom finish, so most are built around the recipe.
+type SavedSteps =
+  | moves(List<Move>)
+  | recipe(boils: u8)
+  | short_recipe
+  | recipe_and(Move)
+  | any_stamp(Stamp, u8)
+  | any_dye(Dye)
+
+data SavedLine { is_best: Bool, page: u8, steps: SavedSteps }
+
+fn SavedSteps.typed(self, page: book.Page) -> List<Text> {
+  recipe = page.pattern.recipe.map(notation.step_text)
+  match self {
+    :moves(moves) => moves.map(move => move.line(puzzle_on(page)))
+    :recipe(boils) => List.filled_by(boils % 2, _ => "boil") + recipe
+    :short_recipe => recipe[..recipe.size - 1]
+    :recipe_and(move) => recipe + [move.line(puzzle_on(page))]
+    :any_stamp(stamp, column) => ["stamp {stamp.name} {model.square_name(column % 8, 0)}"]
+    :any_dye(dye) => ["dip {dye.name}"]
+  }
+}
+
+// Types the steps into the model, on a fresh cloth, and says whether a save may hold them.
+fn could_be_saved(page: Int, steps: [Text], is_best: Bool) -> Bool {
+  var game = model.Game([puzzle_on(book.pages[page])]), last = List<Text>()
+  for step in steps {
+    last = game.answer(step)
+    if not last[0].starts_with("Step ") { return false }
+  }
+
+  not steps.is_empty() and (not is_best or last.any(line => line.starts_with("Finished in")))
+}
+
+test "a file is read as if it were played, or refused at its first line that couldn't be" (
+  lines: List<SavedLine>,
+) {
+  // A bad line is taken out again once it has been refused, so that the file can grow.
+  var text = "wax-before-dye 1\n", given = Map<(Int, Bool), List<Text>>()
+  for line in lines {
+    page = Int(line.page) % 4
+    steps = line.steps.typed(book.pages[page])
+    label = if line.is_best { "best" } else { "cloth" }
+    longer = "{text}{label} {page + 1}: {steps.join(", ")}\n"
+    if not given.has((page, line.is_best)) and could_be_saved(page, steps, line.is_best) {
+      text = longer
+      given[(page, line.is_best)] = steps
+    } else {
+      expect save_format.decode(longer + "rubbish") fails save_format.BadLine { number, .. }
+        and number == given.size + 2
+    }
+  }
+
+  var played = Pair()
+  for page in reverse 0..4 {
+    played.play("play {page + 1}")
+    for is_best in [true, false] {
+      played.play("restart")
+      for step in given.get((page, is_best)) else [] { played.play(step) }
+    }
+  }
+
+  expect save_format.decode(text) == played.session
 }
