@@ -1,13 +1,16 @@
-// Reads the player's lines and prints the answers. The rest of the game uses no ports.
+// Reads the player's lines and prints the answers. Only this and save_file use ports.
 import cli
 import io
 import terminal
+import ./save_file { SaveFile }
 import ./session { Session }
 
 // Copy a batik pattern with wax stamps and dye baths. Type help in the game for its commands.
-data Options {}
+data Options {
+  save: cli.File?,  // keep the game in FILE, and go on from what it holds
+}
 
-Options is cli.Cli
+Options is cli.Cli { save as "--save FILE" }
 
 // A blank line sets each answer apart from what's typed next.
 fn show(text: Str) {
@@ -15,10 +18,24 @@ fn show(text: Str) {
 }
 
 fn main() -> u8 {
-  _ = cli.read<Options>("wax-before-dye") catch e { return cli.report(e) }
-  var session = Session(terminal.palette(:output)), input = io.stdin()
-  show(session.greeting())
-  while input.read_line() is some(line) { show(session.answer(line.utf8_lossy()) else break) }
+  options = cli.read<Options>("wax-before-dye") catch e { return cli.report(e) }
+  play(options.save?.path()) catch save_file.Failure(failure) {
+    io.print_error("wax-before-dye: {failure.message}")
+    return 1
+  }
 
   0
+}
+
+fn play(take path: Path?) {
+  palette = terminal.palette(:output)
+  var session = Session(palette), save: SaveFile? = none, input = io.stdin()
+  if take path is some(named) { (save, session) = save_file.open(named, palette) }
+
+  show(session.greeting())
+  while input.read_line() is some(line) {
+    answer = session.answer(line.utf8_lossy()) else break
+    if edit save is some(file) { file.keep(session) }
+    show(answer)
+  }
 }

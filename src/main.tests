@@ -1,5 +1,8 @@
 // These tests run the real main on a simulated machine.
-import server/scenarios { CommandResult, run_command, start_command }
+import server/scenarios {
+  CommandResult, HostProcess, becomes_true, main_host, read_file, read_file_bytes, run_command,
+  start_command, write_file,
+}
 import ./screen
 
 test "the game ends at quit or at the end of its input" with scenarios {
@@ -30,10 +33,11 @@ test "each line is answered once and in order, and a blank one ends nothing" wit
   })
 }
 
-test "it takes no arguments" with scenarios {
+test "it takes no arguments but --save FILE" with scenarios {
   scenarios.run(main, autostart: false, () => {
     expect run_command("--help").stdout.contains("usage")
-    expect run_command("extra").exit_code == 2
+    expect run_command("--help").stdout.contains("--save FILE")
+    expect run_command(each("extra", "--save")).exit_code == 2
   })
 }
 
@@ -65,5 +69,167 @@ test "output that's piped has no colors, even if the player types at a terminal"
     process.type_text(game)
     expect process.wait_for_exit(10s) == 0
     expect process.stdout() == run_command("", input: game).stdout
+  })
+}
+
+// The lines have commas between them.
+fn run_saved(lines: Str) -> CommandResult {
+  run_command("--save game.txt", input: lines.replace(",", "\n"))
+}
+
+// What a game that never stopped would print for the later lines, after its greeting at that point.
+fn unbroken(earlier: Str, later: Str) -> CommandResult {
+  var session = Session()
+  for line in earlier.split(',') { _ = session.answer(line) }
+
+  var stdout = "{session.greeting()}\n"
+  for line in later.split(',') { stdout.add("{session.answer(line) else break}\n") }
+  CommandResult { stdout }
+}
+
+fn refused(message: Str) -> CommandResult {
+  CommandResult { exit_code: 1, stderr: "wax-before-dye: {message}\n" }
+}
+
+test "a game goes on from its save as if it had never stopped" with scenarios {
+  scenarios.run(main, autostart: false, () => {
+    first = "boil, cross c3, blue, boil, restart, cross c2, play 2, bud c3, yellow, quit"
+    expect run_saved(first) == unbroken("", first)
+    expect read_file("game.txt") == """
+      wax-before-dye 1
+      open 2
+      best 1: boil, stamp cross c3, dip blue, boil
+      cloth 1: stamp cross c2
+      cloth 2: stamp bud c3, dip yellow
+
+      """
+
+    second = "patterns, steps, best, undo, play 1, steps, best, undo, cross c3, blue, boil, best"
+    expect run_saved(second) == unbroken(first, second)
+  })
+}
+
+test "a missing or blank file starts a new game, which is written at once" with scenarios {
+  scenarios.run(main, autostart: false, () => {
+    if each(false, true) { write_file("game.txt", each("", " \r\n\n")) }
+    expect run_saved("quit") == unbroken("", "quit")
+    expect read_file("game.txt") == "wax-before-dye 1\nopen 1\n"
+  })
+}
+
+test "an edited file is played as it reads" with scenarios {
+  scenarios.run(main, autostart: false, () => {
+    edited: List<Text> = [
+      "",
+      "Wax-Before-Dye  1",
+      "cloth 1: Cross C3,blue ,  boil",
+      "",
+      "cloth 4: ring c3, yellow, boil, ring e3, blue, boil",
+      "CLOTH 5: gem d4, yellow, boil",
+      "best 1: boil, stamp cross c3, dip blue, boil\r\n",
+    ]
+    write_file("game.txt", edited.join("\r\n"))
+
+    played = "play 4, ring c3, yellow, boil, ring e3, blue, boil, play 5, gem d4, yellow, boil, "
+      + "play 1, cross c3, blue, boil"
+    lines = "patterns, best, boil, play 4, best, next, steps, hint"
+    expect run_saved(lines) == unbroken(played, lines)
+  })
+}
+
+test "a saved cloth can be undone by a hint's count" with scenarios {
+  scenarios.run(main, autostart: false, () => {
+    steps = "stamp cross c2, dip blue{", boil".repeat(999)}"
+    write_file("game.txt", "wax-before-dye 1\nopen 1\ncloth 1: {steps}\n")
+    expect run_saved("hint, undo 1000, steps") == unbroken(steps, "hint, undo 1000, steps")
+    expect read_file("game.txt") == "wax-before-dye 1\nopen 1\ncloth 1: stamp cross c2\n"
+  })
+}
+
+test "a file with a bad line is refused, and left as it was" with scenarios {
+  scenarios.run(main, autostart: false, () => {
+    (lines, message) = each(
+      (
+        concat(["open 1\n\nbest 1: stamp cross c3, dip blue\nopen 2\n"]),
+        "line 4: These steps don't finish the pattern.",
+      ),
+      (
+        concat(["cloth 1: dip blue\ncloth 2: stamp bud c3, dip blue\n"]),
+        "line 3: Step 2 isn't allowed. This pattern has no blue dye. Dyes: yellow, red.",
+      ),
+      (
+        concat(["cloth 1: stamp cross c3, dip blue, boil, boil\n"]),
+        "line 2: Step 4 comes after the cloth is finished.",
+      ),
+      (
+        concat(["cloth 1: boil", [0xff]]),
+        "line 2: Step 1 can't be read as a stamp, a dip or a boil.",
+      ),
+    )
+
+    contents = concat(["wax-before-dye 1\n", lines])
+    write_file("game.txt", contents)
+    expect run_saved("patterns") == refused("game.txt, {message}")
+    expect read_file_bytes("game.txt") == contents
+  })
+}
+
+test "a file that can't be read or written is refused, and left as it was" with scenarios {
+  scenarios.run(main, autostart: false, () => {
+    contents = each("wax-before-dye 1\nopen 1\n", "WAX-BEFORE-DYE 1")
+    write_file("game.txt", contents)
+    main_host().edit_disk(disk => { disk.free_bytes = 0 })
+    expect run_saved("boil") == refused("can't write game.txt: the disk is full")
+    main_host().edit_disk(disk => { disk.denied = ["game.txt"] })
+    expect run_saved("boil") == refused("can't read game.txt: access is denied")
+    expect read_file("game.txt") == contents
+  })
+}
+
+test "a folder or a device is refused" with scenarios {
+  scenarios.run(main, autostart: false, () => {
+    write_file("saves/game.txt", "")
+    expect run_command("--save saves") == refused("can't read saves: it's a folder")
+    expect run_command("--save /dev/null")
+      == refused("can't read /dev/null: it's a pipe, a socket or a device that can't be used here")
+  })
+}
+
+// Types a line, and waits for its answer.
+fn type_line(process: HostProcess, line: Str) {
+  printed = process.stdout().size
+  process.type_text("{line}\n")
+  expect becomes_true(1s, () => process.stdout().size > printed)
+}
+
+fn start_saved(file: Str) -> HostProcess {
+  process = start_command("--save {file}")
+  expect becomes_true(1s, () => process.stdout().starts_with("WAX BEFORE DYE"))
+  process
+}
+
+test "a save that fails is reported in place of its line's answer" with scenarios {
+  scenarios.run(main, autostart: false, () => {
+    process = start_saved("game.txt")
+    type_line(process, "boil")
+    main_host().edit_disk(disk => { disk.free_bytes = 0 })
+
+    // These change nothing, so they need no save.
+    free = "look, steps, best, hint, red, play 1, undo 2"
+    for line in free.split(',') { type_line(process, line) }
+    process.type_text("{each("blue", "undo", "restart", "next", "play 3")}\nlook\n")
+
+    expect process.wait_for_exit(1s) == 1
+    expect process.stdout() == unbroken("", "boil, {free}").stdout
+    expect process.stderr() == "wax-before-dye: can't save game.txt: the disk is full\n"
+    expect read_file("game.txt") == "wax-before-dye 1\nopen 1\ncloth 1: boil\n"
+  })
+}
+
+test "without --save, no file is touched" with scenarios {
+  scenarios.run(main, autostart: false, () => {
+    changes = main_host().edit_disk(disk => disk.changes_tried)
+    expect run_command("", input: game).exit_code == 0
+    expect main_host().edit_disk(disk => disk.changes_tried) == changes
   })
 }

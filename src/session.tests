@@ -62,6 +62,7 @@ test "help names every command" {
   commands = "stamp dip boil undo restart hint look chart steps best patterns next play help quit"
   for command in commands.words() { expect words.has(command) }
   expect last_answer("help").contains("undo 3")
+  expect last_answer("help").contains("--save FILE")
 }
 
 test "quit and exit end the game" {

@@ -36,6 +36,8 @@ pub const help = """
   On the cloth, [Y] is a waxed yellow square, and Y! is ruined: no dye here can
   bring it to its target. A dot is white, and K is black.
 
+  To keep your game for another day, start it with --save FILE.
+
   """
 
 // Shows what each of these dyes does to each color that they can make.

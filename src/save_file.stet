@@ -1,0 +1,52 @@
+// Keeps a game in the file that --save names.
+import colors { ColorSupport }
+import io
+import ./save_format
+import ./session { Session }
+
+// `saved` is what the file holds.
+pub type SaveFile { path: Path, saved: Text }
+
+// The message names the file, and says what went wrong.
+pub data Failure { message: Text }
+
+fn failure(path: Path, verb: Str, cause: io.Error) -> Failure {
+  Failure { message: "can't {verb} {io.error(path, cause.reason).unquoted()}" }
+}
+
+// Reads the game and writes it back, which shows that it can be saved before any of it is played.
+pub fn open(take path: Path, palette: ColorSupport) -> (SaveFile, Session) {
+  check_is_file(path) catch e { fail failure(path, "read", e) }
+  found = read(path) catch e { fail failure(path, "read", e) }
+  game = save_format.decode(found.utf8_lossy(), palette) catch bad {
+    fail Failure { message: "{path.display()}, line {bad.number}: {bad.reason()}" }
+  }
+
+  saved = save_format.encode(game)
+  io.save(path, saved) catch e {
+    // A disk can fail after the new file is in place, and by then it's too late to refuse the old.
+    now = read(path) catch _ { fail failure(path, "write", e) }
+    if now == found or now != saved.bytes { fail failure(path, "write", e) }
+  }
+
+  (SaveFile { path, saved }, game)
+}
+
+// A pipe or a device can't keep a game, and reading one might never end.
+fn check_is_file(path: Path) {
+  stat = io.stat(path) else return
+  if stat.kind is :folder { fail io.error(path, :is_folder) }
+  if stat.kind is not :file { fail io.error(path, :not_file) }
+}
+
+fn read(path: Path) -> List<u8> {
+  io.read(path) catch io.Error { reason: :missing, .. } { [] }
+}
+
+// Saves the game, unless the file already holds it.
+pub fn SaveFile.keep(edit self, game: Session) {
+  text = save_format.encode(game)
+  if text == @saved { return }
+  io.save(@path, text) catch e { fail failure(@path, "save", e) }
+  @saved = text
+}
