@@ -2,7 +2,9 @@ stet 55 sha384:26ddffcae810c9e652173bd82c143449b901fbec22662ef3d37be99e9c436ea6b
 
 // All that this program may access. If its code needs more, stet check says what to add.
 limits src/main.stet
-  may edit $--save
+  // It only edits the FILE of --save, and FILE.lock. No shorter list covers a name beside a FILE
+  // that may be in any folder.
+  may edit anything
   may run nothing
   only src/save_file may use files except files.read
   only src/save_file, src/main may use files.read  // Standard input may be a file.

@@ -3,6 +3,7 @@ import server/scenarios {
   CommandResult, HostProcess, becomes_true, main_host, read_file, read_file_bytes, run_command,
   start_command, write_file,
 }
+import tasks
 import ./screen
 
 test "the game ends at quit or at the end of its input" with scenarios {
@@ -231,5 +232,48 @@ test "without --save, no file is touched" with scenarios {
     changes = main_host().edit_disk(disk => disk.changes_tried)
     expect run_command("", input: game).exit_code == 0
     expect main_host().edit_disk(disk => disk.changes_tried) == changes
+  })
+}
+
+test "a file is refused while another game is using it, until that game ends" with scenarios {
+  scenarios.run(main, autostart: false, () => {
+    first = start_saved("game.txt")
+    in_use = refused("can't use game.txt: another running game is using it")
+    expect run_saved("blue") == in_use
+    type_line(first, "cross c3")
+    expect run_saved("blue") == in_use
+    expect read_file("game.txt") == "wax-before-dye 1\nopen 1\ncloth 1: stamp cross c3\n"
+    expect run_command("--save other.txt", input: "blue") == unbroken("", "blue")
+
+    if each(true, false) { first.signal(:kill) } else { first.close_input() }
+    expect first.wait_for_exit(1s) is not none
+    expect run_saved("steps") == unbroken("cross c3", "steps")
+  })
+}
+
+test "of games that start together, each is refused or has its step saved" with scenarios {
+  scenarios.run(main, autostart: false, () => {
+    results = simulate(only: [:slow], () => tasks.map_index(3, _ => run_saved("boil")))
+    played = results.count(result => result.exit_code == 0)
+    turned_away = refused("can't use game.txt: another running game is using it")
+    expect played >= 1 and played + results.count(result => result == turned_away) == 3
+    expect run_saved("steps") == unbroken("boil,".repeat(played), "steps")
+  })
+}
+
+test "whatever fails, the file is a whole save with every step that was answered" with scenarios {
+  scenarios.run(main, autostart: false, () => {
+    original = "WAX-BEFORE-DYE 1\ncloth 1: cross c3\n"
+    write_file("game.txt", original)
+    result = simulate(() => run_saved("blue, boil"))
+    if result.exit_code == 1 and result.stdout.is_empty() {
+      expect read_file("game.txt") == original
+    }
+
+    // A step may have been saved just before its answer was cut off.
+    answered = result.stdout.count("\nStep ")
+    games = ["cross c3", "cross c3, blue", "cross c3, blue, boil"]
+    resumed = run_saved("steps, best")
+    expect games[answered..].any(lines => resumed == unbroken(lines, "steps, best"))
   })
 }

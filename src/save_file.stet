@@ -1,11 +1,12 @@
 // Keeps a game in the file that --save names.
 import colors { ColorSupport }
+import file_details
 import io
 import ./save_format
 import ./session { Session }
 
-// `saved` is what the file holds.
-pub type SaveFile { path: Path, saved: Text }
+// `saved` is what the file holds. Other games are kept out for as long as this value lasts.
+pub type SaveFile { path: Path, saved: Text, lock: io.Lock }
 
 // The message names the file, and says what went wrong.
 pub data Failure { message: Text }
@@ -17,6 +18,7 @@ fn failure(path: Path, verb: Str, cause: io.Error) -> Failure {
 // Reads the game and writes it back, which shows that it can be saved before any of it is played.
 pub fn open(take path: Path, palette: ColorSupport) -> (SaveFile, Session) {
   check_is_file(path) catch e { fail failure(path, "read", e) }
+  lock = take_lock(path)
   found = read(path) catch e { fail failure(path, "read", e) }
   game = save_format.decode(found.utf8_lossy(), palette) catch bad {
     fail Failure { message: "{path.display()}, line {bad.number}: {bad.reason()}" }
@@ -29,7 +31,7 @@ pub fn open(take path: Path, palette: ColorSupport) -> (SaveFile, Session) {
     if now == found or now != saved.bytes { fail failure(path, "write", e) }
   }
 
-  (SaveFile { path, saved }, game)
+  (SaveFile { path, saved, lock }, game)
 }
 
 // A pipe or a device can't keep a game, and reading one might never end.
@@ -37,6 +39,16 @@ fn check_is_file(path: Path) {
   stat = io.stat(path) else return
   if stat.kind is :folder { fail io.error(path, :is_folder) }
   if stat.kind is not :file { fail io.error(path, :not_file) }
+}
+
+// Each save puts a new file at the path, so the lock is on another beside it. Links are followed,
+// so that two names for one save share a lock. It's never removed, since a game that had just
+// opened it could then lock a file that the next game can't see.
+fn take_lock(path: Path) -> io.Lock {
+  io.lock("{file_details.resolve_link(path)}.lock", 0s) catch e {
+    reason = if e.reason is :busy { "another running game is using it" } else { e.unquoted() }
+    fail Failure { message: "can't use {path.display()}: {reason}" }
+  }
 }
 
 fn read(path: Path) -> List<u8> {

@@ -1,0 +1,44 @@
+#!/bin/sh
+# Saves with the built program, $PROGRAM, on a real disk. It runs in an empty folder.
+set -e
+
+# Expects the file to be refused, for this reason.
+refused() {
+  code=0
+  "$PROGRAM" --save "$1" < /dev/null > out 2> err || code=$?
+  test "$code" = 1
+  test ! -s out
+  grep -F "$1" err | grep -qF "$2"
+}
+
+# A running game keeps others out, by any name for its file. It has saved what it has answered.
+mkdir saves
+ln -s saves/game.txt link
+ln -s link link_to_link
+mkfifo keys answers
+timeout 60 sh -c 'echo $$ > pid; exec "$PROGRAM" --save link' < keys > answers &
+exec 3> keys 4< answers
+echo 'cross c3' >&3
+grep -q '^Step 1' <&4
+for name in link link_to_link saves/game.txt "$PWD/saves/../saves/game.txt"; do
+  refused "$name" 'another running game'
+done
+
+# A game that was killed doesn't.
+kill -9 "$(cat pid)"
+wait
+echo steps | "$PROGRAM" --save "$PWD/saves/game.txt" > out
+grep -q '^Step 1: stamp cross c3' out
+test -L link
+
+refused keys "it's a pipe"
+refused missing/game.txt 'no such file or folder'
+
+# A very long game is read, undone and saved without slowing down.
+{
+  printf 'wax-before-dye 1\nopen 12\ncloth 12: boil'
+  awk 'BEGIN { for (i = 0; i < 100000; i++) printf ", star d4, boil" }'
+} > long.txt
+printf 'steps\nundo 200000\n' | timeout 60 "$PROGRAM" --save long.txt > out
+grep -q '^Step 200001: boil' out
+test "$(tail -n 1 long.txt)" = 'cloth 12: boil'
