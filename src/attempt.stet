@@ -19,6 +19,26 @@ pub type Attempt {
     @cloth.squares[at] == square_after_all(square, @steps)
   }
 
+// The game would take each of these steps in turn: it's allowed, and the cloth isn't finished yet.
+pub spec fn is_playable(pattern: Pattern, steps: [Step]) -> Bool {
+  every at, step in steps {
+    allows(pattern.tools, pattern.blank, step) and not finishes(pattern.blank, steps[..at])
+  }
+}
+
+// Playing could have led here: to these steps, and to this best, which a finished cloth can't beat.
+pub spec fn Attempt.could_be_played(self) -> Bool {
+  is_best_real = if @best is some(best) {
+    is_playable(@pattern, best) and finishes(@pattern.blank, best)
+  }
+
+  is_finish_counted = if not @steps.is_empty() and finishes(@pattern.blank, @steps) {
+    @best is some(best) and best.size <= @steps.size
+  }
+
+  is_playable(@pattern, @steps) and is_best_real and is_finish_counted
+}
+
 pub fn Attempt.new(take pattern: Pattern) -> Attempt {
   claim result.pattern == old pattern and result.steps.is_empty()
   claim result.best is none
@@ -31,6 +51,7 @@ pub fn Attempt.take_step(edit self, step: Step) {
   claim succeeds == allows(@pattern.tools, @pattern.blank, step)
   claim @steps == if succeeds { old @steps + [step] } else { old @steps }
   claim @pattern == old @pattern
+  claim if (old self).could_be_played() and not (old @cloth).is_finished() { @could_be_played() }
 
   if @pattern.tools.refusal(@pattern.blank, step) is some(reason) { fail reason }
   @steps.push(step)
@@ -44,10 +65,17 @@ pub fn Attempt.undo(edit self, count: Size) -> List<Step>? {
   claim if result is some(undone) { undone.size == count }
   claim (result is none) == (count > old @steps.size)
   claim @pattern == old @pattern and @best == old @best
+  claim if (old self).could_be_played() { @could_be_played() }
 
   if count > @steps.size { return none }
   undone = @steps.split_off(@steps.size - count)
   @cloth = @pattern.blank.after_all(@steps)
+  prove @steps == (old @steps)[..@steps.size]
+  prove if count > 0 and is_playable(@pattern, old @steps) {
+    allows(@pattern.tools, @pattern.blank, (old @steps)[@steps.size])
+      and not finishes(@pattern.blank, (old @steps)[..@steps.size])
+  }
+
   undone
 }
 
@@ -56,8 +84,18 @@ pub type Unplayable = refused(Size, Refusal) | after_the_finish(Size) | unfinish
 
 // Plays the steps on a fresh cloth, as a player would have had to.
 fn replay(take pattern: Pattern, steps: [Step]) -> Attempt {
+  claim succeeds == is_playable(old pattern, steps)
+  claim if succeeds {
+    result.pattern == old pattern and result.steps == steps and result.could_be_played()
+  }
+
+  claim if succeeds { result.best == finish_by(old pattern, steps) }
+
   var attempt = Attempt(pattern)
   for at, step in steps {
+    invariant attempt.pattern == old pattern and attempt.steps == steps[..at]
+    invariant attempt.could_be_played() and attempt.best == finish_by(old pattern, steps[..at])
+
     if attempt.cloth.is_finished() { fail Unplayable.after_the_finish(at + 1) }
     attempt.take_step(step) catch refusal { fail Unplayable.refused(at + 1, refusal) }
   }
@@ -65,14 +103,26 @@ fn replay(take pattern: Pattern, steps: [Step]) -> Attempt {
   attempt
 }
 
+spec fn finish_by(pattern: Pattern, steps: [Step]) -> [Step]? {
+  if not steps.is_empty() and finishes(pattern.blank, steps) { steps } else { none }
+}
+
 // Puts saved steps on the cloth. If they finish it, they count as the latest finish.
 pub fn Attempt.restore_cloth(edit self, steps: [Step]) {
+  claim succeeds == is_playable(@pattern, steps)
+  claim @pattern == old @pattern and if succeeds { @steps == steps }
+  claim if (old self).could_be_played() { @could_be_played() }
+
   played = replay(@pattern, steps)
   self = Attempt { ..played, best: shorter(@best, played.best) }
 }
 
 // A saved best counts as the earliest finish.
 pub fn Attempt.restore_best(edit self, steps: [Step]) {
+  claim succeeds == (is_playable(@pattern, steps) and finishes(@pattern.blank, steps))
+  claim @pattern == old @pattern and @steps == old @steps
+  claim if (old self).could_be_played() { @could_be_played() }
+
   played = replay(@pattern, steps)
   if not played.cloth.is_finished() { fail Unplayable.unfinished }
   @best = shorter(played.best, @best)

@@ -17,6 +17,11 @@ fn failure(path: Path, verb: Str, cause: io.Error) -> Failure {
 
 // Reads the game and writes it back, which shows that it can be saved before any of it is played.
 pub fn open(take path: Path, palette: ColorSupport) -> (SaveFile, Session) {
+  // The file is only ever replaced whole, under the lock, and once its contents have been accepted.
+  claim never uses files except [files.read, io.lock, io.save]
+  claim before io.save(_, _, _) { io.lock returned _ and save_format.decode returned _ }
+  claim before io.read(_, _) { io.lock returned _ }
+
   check_is_file(path) catch e { fail failure(path, "read", e) }
   lock = take_lock(path)
   found = read(path) catch e { fail failure(path, "read", e) }
@@ -57,6 +62,11 @@ fn read(path: Path) -> List<u8> {
 
 // Saves the game, unless the file already holds it.
 pub fn SaveFile.keep(edit self, game: Session) {
+  claim never uses files except [io.save]
+  claim before io.save(path, _, _) { path.display() == (old @path).display() }
+  claim if succeeds { @saved == save_format.encode(game) }
+  claim @saved == old @saved or any io.save(_, data, _) returned _ { data == @saved.bytes }
+
   text = save_format.encode(game)
   if text == @saved { return }
   io.save(@path, text) catch e { fail failure(@path, "save", e) }

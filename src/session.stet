@@ -19,6 +19,9 @@ pub type Session {
   claim @page < @attempts.size and @attempts.size == book.pages.size
   claim every at, attempt in @attempts { attempt.pattern == book.pages[at].pattern }
 
+  // Whatever is typed or read from a file, each cloth and best finish could be made by playing.
+  claim every attempt in @attempts { attempt.could_be_played() }
+
 pub fn Session.new(palette: ColorSupport = :plain) -> Session {
   claim every attempt in result.attempts { attempt.steps.is_empty() and attempt.best is none }
 
