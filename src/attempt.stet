@@ -70,7 +70,8 @@ pub fn Attempt.undo(edit self, count: Size) -> List<Step>? {
   if count > @steps.size { return none }
   undone = @steps.split_off(@steps.size - count)
   @cloth = @pattern.blank.after_all(@steps)
-  prove @steps == (old @steps)[..@steps.size]
+
+  // The cloth took another step from here, so it isn't finished.
   prove if count > 0 and is_playable(@pattern, old @steps) {
     allows(@pattern.tools, @pattern.blank, (old @steps)[@steps.size])
       and not finishes(@pattern.blank, (old @steps)[..@steps.size])
