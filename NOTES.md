@@ -1,7 +1,10 @@
 # Notes
 
 ## Open questions about the spec
-None.
+- **Is a FILE.lock beside the save acceptable?** It's how a game knows that another is using FILE.
+  It is empty, and stays after the game ends, even if FILE was refused. Because of it, package.stet
+  has to say `may edit anything`. Locking FILE's folder would leave no file, but would allow only
+  one game in each folder.
 
 ## Rules that must always hold
 1. A waxed square never changes color.
@@ -55,12 +58,20 @@ None.
 - Reading ignores blank lines, capitals, spare spaces, Windows line ends and a byte-order mark. A
   step may have any form that could be typed. Lines after the first may come in any order, and
   without `open`, pattern 1 is open.
-- A finished `cloth` becomes the best if there's none or it's shorter. On a tie, the `best` line stays.
+- A finished `cloth` becomes the best if there's none or it's shorter. On a tie, the `best` line
+  stays.
 - FILE is refused for a wrong first line, a line of no known form, a line with no steps, a pattern
-  that isn't in the book, a second `open`, a pattern's second `best` or `cloth`, a step that the game
-  wouldn't take, or a `best` that doesn't finish. A spare comma counts as a step that can't be read.
-- A refusal prints nothing on standard output, and exits with 1. Standard error names FILE, its first
-  bad line (counting blank ones) and what's wrong with it.
+  that isn't in the book, a second `open`, a pattern's second `best` or `cloth`, a step that the
+  game wouldn't take, or a `best` that doesn't finish. A spare comma counts as a step that can't be
+  read.
+- A refusal prints nothing on standard output, and exits with 1. Standard error names FILE, its
+  first bad line (counting blank ones) and what's wrong with it.
 - FILE is refused with the reason but no line if it can't be read or written, or if another running
   game is using it. A game that was killed isn't using it.
-- If a later save fails, standard error says so in place of that line's answer, and the exit code is 1.
+- A folder, a pipe or a device is refused as FILE. So is a name that's too long to take ".lock". A
+  symbolic link is followed, and stays a link.
+- If the disk reports an error at the start, but only once FILE has been rewritten, the game goes
+  on, since refusing FILE then would break rule 12.
+- FILE is only read at the start, so the next save replaces an edit that's made during a game.
+- If a later save fails, standard error says so in place of that line's answer, and the exit code is
+  1.
