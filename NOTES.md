@@ -70,8 +70,8 @@
   game is using it. A game that was killed isn't using it.
 - A folder, a pipe or a device is refused as FILE. So is a name that's too long to take ".lock". A
   symbolic link is followed, and stays a link.
-- If the disk reports an error at the start, but only once FILE has been rewritten, the game goes
-  on, since refusing FILE then would break rule 12.
+- If the disk reports an error at the start once FILE has been rewritten, or there's no telling
+  whether it has, the game goes on, since refusing FILE then could break rule 12.
 - FILE is only read at the start, so the next save replaces an edit that's made during a game.
 - If a later save fails, standard error says so in place of that line's answer, and the exit code is
   1.

@@ -277,3 +277,12 @@ test "whatever fails, the file is a whole save with every step that was answered
     expect games[answered..].any(lines => resumed == unbroken(lines, "steps, best"))
   })
 }
+
+test "a file that was rewritten isn't refused, even if it can't be read back" with scenarios {
+  scenarios.run(main, autostart: false, () => {
+    write_file("game.txt", "WAX-BEFORE-DYE 1\ncloth 1: cross c3\n")
+    faults = "error(Disk.close, 1, failed(other)), error(Fs.read, 2, failed(other))"
+    expect simulate(replay: faults, () => run_saved("blue")) == unbroken("cross c3", "blue")
+    expect run_saved("steps") == unbroken("cross c3, blue", "steps")
+  })
+}

@@ -5,7 +5,7 @@ import io
 import ./save_format
 import ./session { Session }
 
-// `saved` is what the file holds. Other games are kept out for as long as this value lasts.
+// `saved` is the game in the file. Other games are kept out for as long as this value lasts.
 pub type SaveFile { path: Path, saved: Text, lock: io.Lock }
 
 // The message names the file, and says what went wrong.
@@ -32,7 +32,8 @@ pub fn open(take path: Path, palette: ColorSupport) -> (SaveFile, Session) {
   saved = save_format.encode(game)
   io.save(path, saved) catch e {
     // A disk can fail after the new file is in place, and by then it's too late to refuse the old.
-    now = read(path) catch _ { fail failure(path, "write", e) }
+    // If there's no telling, play goes on, since both files hold the same game.
+    now = read(path) catch _ { copy saved.bytes }
     if now == found or now != saved.bytes { fail failure(path, "write", e) }
   }
 
