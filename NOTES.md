@@ -1,10 +1,9 @@
 # Notes
 
 ## Open questions about the spec
-- **Is a FILE.lock beside the save acceptable?** It's how a game knows that another is using FILE.
-  It is empty, and stays after the game ends, even if FILE was refused. Because of it, package.stet
-  has to say `may edit anything`. Locking FILE's folder would leave no file, but would allow only
-  one game in each folder.
+- **Is a `redo` line in the save acceptable?** The ticket on `redo` doesn't mention saving, but
+  rule 10 can only hold if waiting steps are saved. Older saves still open, so the first line is
+  still `wax-before-dye 1`. A build from before `redo` refuses a save that has such a line.
 
 ## Rules that must always hold
 1. A waxed square never changes color.
@@ -22,12 +21,15 @@
     answered is saved, and FILE is a whole save, even if the game is killed.
 11. No file gives me a cloth or a best finish that I couldn't have made by playing.
 12. A FILE that's refused is left exactly as it was.
+13. If `undo N` takes steps back, `redo N` straight after it leaves the cloth and its steps just as
+    they were.
+14. `redo N` leaves just what N single redos would. If it's refused, it changes nothing.
 
 ## Other rules
 - A cloth is finished only once it's bare. Boils are unlimited.
 - A stamp can't be turned. It may hang over the edge, but its middle has to be on the cloth.
 - Each stamp, dip and boil is one step, even if it changes nothing. A line that's refused isn't one,
-  and hints, undo, `steps` and `best` cost nothing.
+  and hints, undo, redo, `steps` and `best` cost nothing.
 - A ruined cloth can still be worked on. A finished one takes no more steps until undo or restart.
 - Under the board, each kind of ruin (a color, and the target that it can't become) has a line,
   which names its first eight squares and counts the rest.
@@ -41,6 +43,12 @@
 - `undo N` prints the board once, and works on a finished cloth too. N is one word of digits, worth
   1 or more, and `undo 1` is the same as `undo`. Anything else after `undo` is asked for a number,
   whatever is on the cloth. If N is more than the steps taken, however large, none is taken back.
+- Steps that `undo` or `restart` takes off a cloth wait to be put back, and each pattern has its
+  own. They add up, and go back in the order in which they were first taken. A new step makes its
+  pattern forget them, even if it's the one that `redo` would have put back. Nothing else does.
+- `redo N` takes the numbers that `undo` does, and prints the board once. A step that's put back
+  counts toward par as before. A refusal is the first that fits: it's not such a number, no step is
+  waiting, or fewer than N are.
 - A count of steps has no commas, so a hint's "Undo 1000 steps" can be typed back.
 - `steps` and `best` list the open pattern's steps as "Step 1: stamp bud c3", or say that there are
   none. With a word after it, either is an unknown command. Of two equally short finishes, the
@@ -54,20 +62,24 @@
 ## Other rules for `--save FILE`
 - Without the option, no file is touched. If FILE is missing or blank, a new game starts.
 - FILE is written at the start, and whenever a line changes what it holds, before that line's answer
-  is printed. It always has `open`, and then each pattern's `best` and `cloth`, if they have steps.
+  is printed. It always has `open`, and then each pattern's `best`, `cloth` and `redo`, if they have
+  steps. `redo` has the waiting steps, in the order in which they'd be put back.
 - Reading ignores blank lines, capitals, spare spaces, Windows line ends and a byte-order mark. A
   step may have any form that could be typed. Lines after the first may come in any order, and
   without `open`, pattern 1 is open.
 - A finished `cloth` becomes the best if there's none or it's shorter. On a tie, the `best` line
-  stays.
+  stays. Waiting steps that would finish the cloth count only once they're put back.
 - FILE is refused for a wrong first line, a line of no known form, a line with no steps, a pattern
-  that isn't in the book, a second `open`, a pattern's second `best` or `cloth`, a step that the
-  game wouldn't take, or a `best` that doesn't finish. A spare comma counts as a step that can't be
-  read.
+  that isn't in the book, a second `open`, a pattern's second `best`, `cloth` or `redo`, a step
+  that the game wouldn't take, or a `best` that doesn't finish. A spare comma counts as a step that
+  can't be read.
+- A `redo` line goes on from its pattern's `cloth`, wherever that line is. If one of its steps would
+  come after the finish, `redo` is the bad line.
 - A refusal prints nothing on standard output, and exits with 1. Standard error names FILE, its
   first bad line (counting blank ones) and what's wrong with it.
 - FILE is refused with the reason but no line if it can't be read or written, or if another running
-  game is using it. A game that was killed isn't using it.
+  game is using it. A game that was killed isn't using it. The empty FILE.lock stays even beside a
+  FILE that was refused.
 - A folder, a pipe or a device is refused as FILE. So is a name that's too long to take ".lock". A
   symbolic link is followed, and stays a link.
 - If the disk reports an error at the start once FILE has been rewritten, or there's no telling
