@@ -8,7 +8,8 @@ pub type Attempt {
   pub readonly pattern: Pattern,
   pub readonly steps: List<Step>,
   pub readonly cloth: Cloth,
-  pub readonly best: List<Step>?,  // The shortest finish so far, and on a tie the earlier.
+  pub readonly best: List<Step>?,    // The shortest finish so far, and on a tie the earlier.
+  pub readonly waiting: List<Step>,  // A stack of steps that were taken back, with the next on top.
 }
   // The player only ever uses the tools that are given.
   claim every step in @steps { allows(@pattern.tools, @pattern.blank, step) }
@@ -43,8 +44,11 @@ pub fn Attempt.new(take pattern: Pattern) -> Attempt {
   claim result.pattern == old pattern and result.steps.is_empty()
   claim result.best is none
 
-  Attempt { cloth: pattern.blank, pattern, steps: [], best: none }
+  Attempt { cloth: pattern.blank, pattern, steps: [], best: none, waiting: [] }
 }
+
+// The waiting steps, in the order in which they were first taken.
+pub fn Attempt.steps_ahead(self) -> List<Step> { @waiting.reversed() }
 
 // Fails with a pattern.Refusal.
 pub fn Attempt.take_step(edit self, step: Step) {
@@ -54,6 +58,7 @@ pub fn Attempt.take_step(edit self, step: Step) {
   claim if (old self).could_be_played() and not (old @cloth).is_finished() { @could_be_played() }
 
   if @pattern.tools.refusal(@pattern.blank, step) is some(reason) { fail reason }
+  @waiting.clear()
   @steps.push(step)
   @cloth = @cloth.after(step)
   if @cloth.is_finished() { @best = shorter(@best.take(), @steps) }
@@ -69,6 +74,7 @@ pub fn Attempt.undo(edit self, count: Size) -> List<Step>? {
 
   if count > @steps.size { return none }
   undone = @steps.split_off(@steps.size - count)
+  @waiting.append(undone.reversed())
   @cloth = @pattern.blank.after_all(@steps)
 
   // The cloth took another step from here, so it isn't finished.
@@ -97,18 +103,22 @@ fn replay(take pattern: Pattern, steps: [Step]) -> Attempt {
     invariant attempt.pattern == old pattern and attempt.steps == steps[..at]
     invariant attempt.could_be_played() and attempt.best == finish_by(old pattern, steps[..at])
 
-    if attempt.cloth.is_finished() { fail Unplayable.after_the_finish(at + 1) }
-    attempt.take_step(step) catch refusal { fail Unplayable.refused(at + 1, refusal) }
+    attempt.replay_step(at + 1, step)
   }
 
   attempt
+}
+
+fn Attempt.replay_step(edit self, number: Size, step: Step) {
+  if @cloth.is_finished() { fail Unplayable.after_the_finish(number) }
+  @take_step(step) catch refusal { fail Unplayable.refused(number, refusal) }
 }
 
 spec fn finish_by(pattern: Pattern, steps: [Step]) -> [Step]? {
   if not steps.is_empty() and finishes(pattern.blank, steps) { steps } else { none }
 }
 
-// Puts saved steps on the cloth. If they finish it, they count as the latest finish.
+// Puts saved steps on the cloth, with none waiting. If they finish it, that's the latest finish.
 pub fn Attempt.restore_cloth(edit self, steps: [Step]) {
   claim succeeds == is_playable(@pattern, steps)
   claim @pattern == old @pattern and if succeeds { @steps == steps }
@@ -127,6 +137,13 @@ pub fn Attempt.restore_best(edit self, steps: [Step]) {
   played = replay(@pattern, steps)
   if not played.cloth.is_finished() { fail Unplayable.unfinished }
   @best = shorter(played.best, @best)
+}
+
+// Saved steps may wait only if they could be played on from the cloth, so restore that first.
+pub fn Attempt.restore_waiting(edit self, steps: [Step]) {
+  var trial = copy self
+  for at, step in steps { trial.replay_step(at + 1, step) }
+  @waiting = steps.reversed()
 }
 
 // Chooses between two finishes, either of which may be missing. On a tie, the earlier stays.

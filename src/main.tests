@@ -143,7 +143,8 @@ test "a saved cloth can be undone by a hint's count" with scenarios {
     steps = "stamp cross c2, dip blue{", boil".repeat(999)}"
     write_file("game.txt", "wax-before-dye 1\nopen 1\ncloth 1: {steps}\n")
     expect run_saved("hint, undo 1000, steps") == unbroken(steps, "hint, undo 1000, steps")
-    expect read_file("game.txt") == "wax-before-dye 1\nopen 1\ncloth 1: stamp cross c2\n"
+    expect read_file("game.txt")
+      == "wax-before-dye 1\nopen 1\ncloth 1: stamp cross c2\nredo 1: dip blue{", boil".repeat(999)}\n"
   })
 }
 

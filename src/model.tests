@@ -134,7 +134,12 @@ pub data Puzzle {
 }
 
 // There's one more cloth than there are steps, as every cloth so far is kept.
-data Work { puzzle: Puzzle, cloths: List<List<Cell>>, steps: List<Text> = [] }
+data Work {
+  puzzle: Puzzle,
+  cloths: List<List<Cell>>,
+  steps: List<Text> = [],
+  waiting: List<Text> = [],  // in the order in which they were first taken
+}
 
 fn Work.new(take puzzle: Puzzle) -> Work {
   var cells = List<Cell>()
@@ -187,7 +192,7 @@ pub fn Game.answer(edit self, line: Str) -> List<Text> {
     ["play", number] => @turn_to((number.to_int() else panic("no number")) - 1)
     ["next"] => if @next_page() is some(page) { @turn_to(page) } else { [@farewell()] }
     ["restart"] => {
-      @book[@page] = Work(@puzzle())
+      @book[@page] = Work { ..Work(@puzzle()), waiting: @work().steps + @work().waiting }
       @report("Here's a fresh cloth.")
     }
     ["undo"] => @undo(1)
@@ -224,7 +229,8 @@ fn Game.undo(edit self, count: Int) -> List<Text> {
 
   last = copy @work().steps[taken - 1]
   for _ in 0..count {
-    _ = @work().steps.pop()
+    step = @work().steps.pop() else panic("no step")
+    @work().waiting.insert(0, step)
     _ = @work().cloths.pop()
   }
 
@@ -254,6 +260,7 @@ fn Game.take_step(edit self, line: Str) -> List<Text> {
 
   @work().cloths.push(cells)
   @work().steps.push(line)
+  @work().waiting = []
   if is_finished(@work().cells()) { @finishes.push(Finish { page: @page, steps: @work().steps }) }
 
   @report("Step {@work().steps.size}: {line}")
@@ -328,6 +335,7 @@ pub fn Game.save(self) -> Text {
     }
 
     if work.steps.size > 0 { text.add("cloth {page + 1}: {work.steps.join(", ")}\n") }
+    if work.waiting.size > 0 { text.add("redo {page + 1}: {work.waiting.join(", ")}\n") }
   }
 
   text

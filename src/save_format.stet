@@ -15,6 +15,7 @@ pub fn encode(game: Session) -> Text {
   for page, attempt in game.attempts {
     if attempt.best is some(best) { text.add(steps_line("best", page, best)) }
     if not attempt.steps.is_empty() { text.add(steps_line("cloth", page, attempt.steps)) }
+    if not attempt.waiting.is_empty() { text.add(steps_line("redo", page, attempt.steps_ahead())) }
   }
 
   text
@@ -25,7 +26,7 @@ fn steps_line(label: Str, page: Size, steps: [Step]) -> Text {
 }
 
 // What a line gives. A file may give each only once.
-type Subject = open | best(Size) | cloth(Size)
+type Subject = open | best(Size) | cloth(Size) | redo(Size)
 
 type Problem =
   | wrong_header
@@ -40,21 +41,29 @@ pub type BadLine { pub readonly number: Size, problem: Problem }
 
 // Fails with the first BadLine. A blank text is a new game.
 pub fn decode(text: Str, palette: ColorSupport = :plain) -> Session {
-  var game = Session(palette), has_header = false, given = List<Subject>()
   lower = text.trim_prefix(byte_order_mark).lower_ascii()
-  for at, line in lower.lines() {
-    if line.is_blank() { continue }
-    if has_header {
+  lines = lower.lines()
+  top = lines.find_where(line => not line.is_blank()) else return Session(palette)
+  if lines[top].words().list() != header.words().list() {
+    fail BadLine { number: top + 1, problem: :wrong_header }
+  }
+
+  // A redo line goes on from its cloth, which may be further down, so those lines are read last.
+  // One of them could still be the first bad line, so reading carries on past any other.
+  var game = Session(palette), given = List<Subject>(), first_bad: BadLine? = none
+  for is_redo_pass in [false, true] {
+    for at in top + 1..lines.size {
+      line = lines[at]
+      if line.is_blank() or line.trim_start().starts_with("redo") != is_redo_pass { continue }
       read_line(edit game, edit given, line) catch problem {
-        fail BadLine { number: at + 1, problem }
+        if first_bad is not some(bad) or at + 1 < bad.number {
+          first_bad = BadLine { number: at + 1, problem }
+        }
       }
-    } else if line.words().list() == header.words().list() {
-      has_header = true
-    } else {
-      fail BadLine { number: at + 1, problem: :wrong_header }
     }
   }
 
+  if first_bad is some(bad) { fail bad }
   game
 }
 
@@ -76,6 +85,16 @@ fn read_line(edit game: Session, edit given: List<Subject>, line: Str) {
       page = read_page(number)
       mark_given(edit given, :cloth(page))
       game.restore_cloth(page, read_steps(steps)) catch Unplayable(why) {
+        fail Problem.unplayable(page, why)
+      }
+    }
+    (["redo", number], some(steps)) => {
+      page = read_page(number)
+      mark_given(edit given, :redo(page))
+      game.restore_waiting(page, read_steps(steps)) catch Unplayable(why) {
+        // If the cloth's own line is bad, there's no telling where the finish would come.
+        is_cloth_bad = given.has(:cloth(page)) and game.attempts[page].steps.is_empty()
+        if is_cloth_bad and why is :after_the_finish(_) { return }
         fail Problem.unplayable(page, why)
       }
     }
@@ -111,7 +130,8 @@ fn read_steps(text: Str) -> List<Step> {
 pub fn BadLine.reason(self) -> Text {
   match @problem {
     :wrong_header => "A save has to begin with: {header}"
-    :unknown_form => "Expected \"open N\", \"best N: STEPS\" or \"cloth N: STEPS\"."
+    :unknown_form =>
+      "Expected \"open N\", \"best N: STEPS\", \"cloth N: STEPS\" or \"redo N: STEPS\"."
     :no_such_pattern => "The book only has patterns 1 to {book.pages.size}."
     :no_steps => "There are no steps after the colon."
     :repeated => "This was already given further up."

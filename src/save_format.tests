@@ -29,6 +29,43 @@ test "a save has the open pattern, and then each pattern's best and cloth" {
   expect decode(saved) == game
 }
 
+test "waiting steps are saved after their cloth, in the order in which they were taken" {
+  game = game_after("cross c3, blue, boil, undo 2, play 2, bud c3, yellow, red, undo 2, restart")
+  saved = """
+    wax-before-dye 1
+    open 2
+    best 1: stamp cross c3, dip blue, boil
+    cloth 1: stamp cross c3
+    redo 1: dip blue, boil
+    redo 2: stamp bud c3, dip yellow, dip red
+
+    """
+  expect encode(game) == saved
+  expect decode(saved) == game
+}
+
+test "waiting steps go on from their cloth, even if its line is further down" {
+  // On a fresh cloth, the last of these would come after the finish.
+  expect decode_lines([" REDO  1 :cross c3, blue, boil, boil", "cloth 1: cross c2"])
+    == game_after("cross c2, cross c3, blue, boil, boil, undo 4")
+}
+
+test "no step waits after the finish, and a redo line can be the first bad one" {
+  (lines, reason) = each(
+    ("redo 1: boil, boil\ncloth 1: cross c3, blue", "2: Step 2 comes after the cloth is finished."),
+    ("cloth 1: cross c3, blue, boil\nredo 1: boil", "3: Step 1 comes after the cloth is finished."),
+    (
+      "redo 1: boil\nopen 0\ncloth 1: cross c3, blue, boil",
+      "2: Step 1 comes after the cloth is finished.",
+    ),
+    ("open 0\nredo 1: red", "2: The book only has patterns 1 to 12."),
+    ("redo 1: red\ncloth 1:", "2: Step 1 isn't allowed. This pattern has no red dye. Dyes: blue."),
+    ("redo 1: cross c3, blue, boil, boil\ncloth 1:", "3: There are no steps after the colon."),
+  )
+
+  expect refusal("wax-before-dye 1\n{lines}{each("", "\nrubbish")}") == reason
+}
+
 test "a blank text, or just the first line, is a new game" {
   expect decode(each("", "\n", " \t\r\n\r\n", "wax-before-dye 1", "\u{feff}")) == Session()
 }
@@ -60,7 +97,7 @@ test "the first line has to name the format" {
   expect refusal("\n{first}\nwax-before-dye 1\n") == "2: A save has to begin with: wax-before-dye 1"
 }
 
-test "any other line has to have one of the three forms" {
+test "any other line has to have one of the four forms" {
   line = each(
     "wax-before-dye 1",
     "open",
@@ -71,21 +108,23 @@ test "any other line has to have one of the three forms" {
     "cloth: boil",
     "cloth 1 boil",
     "best 1 2: boil",
+    "redo 1",
+    "redone 1: boil",
     "boil",
     ":",
   )
   expect refusal("wax-before-dye 1\n{line}")
-    == "2: Expected \"open N\", \"best N: STEPS\" or \"cloth N: STEPS\"."
+    == "2: Expected \"open N\", \"best N: STEPS\", \"cloth N: STEPS\" or \"redo N: STEPS\"."
 }
 
 test "a pattern has to be in the book" {
   number = each("0", "13", "-1", "+1", "two", "18446744073709551617")
-  line = each("open {number}", "best {number}: boil", "cloth {number}: boil")
+  line = each("open {number}", "best {number}: boil", "cloth {number}: boil", "redo {number}: boil")
   expect refusal("wax-before-dye 1\n{line}") == "2: The book only has patterns 1 to 12."
 }
 
 test "a line that comes twice is bad the second time" {
-  line = each("open 1", "best 1: cross c3, blue, boil", "cloth 1: boil")
+  line = each("open 1", "best 1: cross c3, blue, boil", "cloth 1: boil", "redo 1: boil")
   again = line.replace("1", each("1", "01"))
   expect refusal("wax-before-dye 1\n{line}\ncloth 2: boil\n\n{again}\n{line}")
     == "5: This was already given further up."
@@ -104,7 +143,7 @@ test "every step has to be one that the game would take" {
     ("cross c3, blue, boil, boil", "Step 4 comes after the cloth is finished."),
   )
 
-  expect refusal("wax-before-dye 1\n{each("best", "cloth")} 1:{steps}") == "2: {reason}"
+  expect refusal("wax-before-dye 1\n{each("best", "cloth", "redo")} 1:{steps}") == "2: {reason}"
 }
 
 test "a best has to finish its pattern, and only the first bad line is named" {

@@ -34,13 +34,17 @@ pub fn Session.restore_page(edit self, page: Size) {
   @page = page
 }
 
-// These two fail with an attempt.Unplayable.
+// These three fail with an attempt.Unplayable.
 pub fn Session.restore_cloth(edit self, page: Size, steps: [Step]) {
   @attempts[page].restore_cloth(steps)
 }
 
 pub fn Session.restore_best(edit self, page: Size, steps: [Step]) {
   @attempts[page].restore_best(steps)
+}
+
+pub fn Session.restore_waiting(edit self, page: Size, steps: [Step]) {
+  @attempts[page].restore_waiting(steps)
 }
 
 fn Session.attempt(self) -> edit Attempt { @attempts[@page] }

@@ -559,6 +559,9 @@ test "a file is read as if it were played, or refused at its first line that cou
       played.play("restart")
       for step in given.get((page, is_best)) else [] { played.play(step) }
     }
+
+    // The restart left the best's steps waiting, and this file has no redo lines.
+    played.session.restore_waiting(page, [])
   }
 
   expect save_format.decode(text) == played.session

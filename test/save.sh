@@ -41,4 +41,7 @@ refused missing/game.txt 'no such file or folder'
 } > long.txt
 printf 'steps\nundo 200000\n' | timeout 60 "$PROGRAM" --save long.txt > out
 grep -q '^Step 200001: boil' out
-test "$(tail -n 1 long.txt)" = 'cloth 12: boil'
+{
+  printf 'wax-before-dye 1\nopen 12\ncloth 12: boil\nredo 12: stamp star d4, boil'
+  awk 'BEGIN { for (i = 1; i < 100000; i++) printf ", stamp star d4, boil"; print "" }'
+} | cmp - long.txt
