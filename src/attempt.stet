@@ -59,6 +59,10 @@ pub fn Attempt.take_step(edit self, step: Step) {
 
   if @pattern.tools.refusal(@pattern.blank, step) is some(reason) { fail reason }
   @waiting.clear()
+  @apply(step)
+}
+
+fn Attempt.apply(edit self, step: Step) {
   @steps.push(step)
   @cloth = @cloth.after(step)
   if @cloth.is_finished() { @best = shorter(@best.take(), @steps) }
@@ -84,6 +88,14 @@ pub fn Attempt.undo(edit self, count: Size) -> List<Step>? {
   }
 
   undone
+}
+
+// Puts back the next `count` waiting steps and returns them, or none if there aren't that many.
+pub fn Attempt.redo(edit self, count: Size) -> List<Step>? {
+  if count > @waiting.size { return none }
+  redone = @waiting.split_off(@waiting.size - count).reversed()
+  for step in redone { @apply(step) }
+  redone
 }
 
 // Why saved steps couldn't have come from playing. Steps are numbered from 1.

@@ -110,6 +110,21 @@ test "a game goes on from its save as if it had never stopped" with scenarios {
   })
 }
 
+test "steps that were taken back still wait after stopping, until a new step" with scenarios {
+  scenarios.run(main, autostart: false, () => {
+    var earlier = ""
+    for lines in [
+      "cross c3, blue, boil, undo 2, play 2, bud c3, yellow, red, restart",
+      "redo 4, redo, play 1",
+      "redo 2, next, yellow",
+      "redo, undo 2, redo 3, redo 2",
+    ] {
+      expect run_saved(lines) == unbroken(earlier, lines)
+      earlier += ", {lines}"
+    }
+  })
+}
+
 test "a missing or blank file starts a new game, which is written at once" with scenarios {
   scenarios.run(main, autostart: false, () => {
     if each(false, true) { write_file("game.txt", each("", " \r\n\n")) }

@@ -197,6 +197,8 @@ pub fn Game.answer(edit self, line: Str) -> List<Text> {
     }
     ["undo"] => @undo(1)
     ["undo", number] => @undo(number.to_int() else panic("no number"))
+    ["redo"] => @redo(1)
+    ["redo", number] => @redo(number.to_int() else panic("no number"))
     else => @take_step(line)
   }
 }
@@ -235,6 +237,20 @@ fn Game.undo(edit self, count: Int) -> List<Text> {
   }
 
   @report(if count == 1 { "Took back: {last}" } else { "Took back {count} steps." })
+}
+
+// Types the steps again, and then restores the rest, which that forgot.
+fn Game.redo(edit self, count: Int) -> List<Text> {
+  waiting = copy @work().waiting
+  if count == 0 { return ["Name a number of steps, as in: redo 2"] }
+  if waiting.is_empty() { return ["There's no step to put back."] }
+  if count > waiting.size {
+    return ["You can only put back {waiting.size} step{if waiting.size > 1 { "s" } else { "" }}."]
+  }
+
+  for step in waiting[..count] { _ = @take_step(step) }
+  @work().waiting = copy waiting[count..]
+  @report(if count == 1 { "Put back: {waiting[0]}" } else { "Put back {count} steps." })
 }
 
 fn Game.take_step(edit self, line: Str) -> List<Text> {

@@ -50,6 +50,13 @@ test "waiting steps go on from their cloth, even if its line is further down" {
     == game_after("cross c2, cross c3, blue, boil, boil, undo 4")
 }
 
+test "saved waiting steps that finish the cloth count once they're put back" {
+  var game = decode_lines(["cloth 1: cross c3", "redo 1: blue, boil"])
+  expect game.answer("best") == "You haven't finished this pattern yet.\n"
+  _ = game.answer("redo 2")
+  expect game == game_after("cross c3, blue, boil")
+}
+
 test "no step waits after the finish, and a redo line can be the first bad one" {
   (lines, reason) = each(
     ("redo 1: boil, boil\ncloth 1: cross c3, blue", "2: Step 2 comes after the cloth is finished."),

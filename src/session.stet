@@ -93,6 +93,9 @@ pub fn Session.answer(edit self, line: Str) -> Text? {
     ["undo"] => @undo(1)
     ["undo", number] if number.parse_size_clamped() is some(count) and count >= 1 => @undo(count)
     ["undo", ..] => "Name a number of steps, as in: undo 2\n"
+    ["redo"] => @redo(1)
+    ["redo", number] if number.parse_size_clamped() is some(count) and count >= 1 => @redo(count)
+    ["redo", ..] => "Name a number of steps, as in: redo 2\n"
     ["restart"] => @restart()
     ["steps"] => view.steps_taken(@attempt())
     ["best"] => view.best_finish(@attempt())
@@ -181,6 +184,12 @@ fn Session.undo(edit self, count: Size) -> Text {
   undone = @attempt().undo(count) else return view.too_few_steps(@attempt().steps.size)
   [step] = undone else return @report("Took back {count} steps.")
   @report("Took back: {notation.step_text(step)}")
+}
+
+fn Session.redo(edit self, count: Size) -> Text {
+  redone = @attempt().redo(count) else return view.too_few_waiting(@attempt().waiting.size)
+  [step] = redone else return @report("Put back {count} steps.")
+  @report("Put back: {notation.step_text(step)}")
 }
 
 fn Session.restart(edit self) -> Text {

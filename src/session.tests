@@ -59,9 +59,10 @@ test "the game opens on the first pattern" {
 
 test "help names every command" {
   words = last_answer(each("help", "?")).replace(",", " ").words().map(word => "{word}")
-  commands = "stamp dip boil undo restart hint look chart steps best patterns next play help quit"
+  commands =
+    "stamp dip boil undo redo restart hint look chart steps best patterns next play help quit"
   for command in commands.words() { expect words.has(command) }
-  expect last_answer("help").contains("undo 3")
+  expect last_answer("help").contains("undo 3") and last_answer("help").contains("redo 3")
   expect last_answer("help").contains("--save FILE")
 }
 
@@ -121,6 +122,87 @@ test "undo takes back nothing if there aren't that many steps" {
   expect session == before
 }
 
+const none_waiting = "There's no step to put back.\n"
+
+test "redo puts back one step, and prints the board as that step did" {
+  var session = Session()
+  expect session.play("cross c3, blue, undo 2, redo")
+    == last_answer("cross c3").replace("Step 1:", "Put back:")
+  expect session.play("redo {each("", "1", "01", "0".repeat(30) + "1")}")
+    == last_answer("cross c3, blue").replace("Step 2:", "Put back:")
+  expect session.play("redo") == none_waiting
+  expect session.play("boil") == last_answer("cross c3, blue, boil")
+}
+
+test "what undo and restart take off adds up, and goes back in order as far as the finish" {
+  steps = "play 2, bud c3, yellow, star c3, red"
+  var session = Session()
+  expect session.play("{steps}, boil, undo 2, restart, restart, redo 6")
+    == "You can only put back 5 steps.\n"
+  expect session.play("redo 4")
+    == last_answer(steps).replace("Step 4: dip red", "Put back 4 steps.")
+  expect session.play("steps") == last_answer("{steps}, steps")
+  expect session.play("redo 2") == "You can only put back 1 step.\n"
+  expect session.play("redo") == last_answer("{steps}, boil").replace("Step 5:", "Put back:")
+  expect session.play("redo") == none_waiting
+  expect session.play("best") == last_answer("{steps}, boil, best")
+}
+
+test "redo only takes the numbers that undo does, whatever is waiting" {
+  var session = Session()
+  _ = session.play(each("look", "cross c3, blue, undo 2", "cross c3, blue, boil"))
+  before = copy session
+  number = each("0", "00", "-1", "+1", "all", "1 2", "1.0", "1x", "٢", "9".repeat(30) + "x")
+  expect session.play("redo {number}") == "Name a number of steps, as in: redo 2\n"
+  expect session == before
+  expect last_answer("cross c3, blue, undo 2,   REDO  2 ").starts_with("Put back 2 steps.\n")
+}
+
+test "redo puts back nothing if there aren't that many steps waiting" {
+  (lines, waiting, answer) = each(
+    ("look", 0, none_waiting),
+    ("cross c3, blue, boil", 0, none_waiting),
+    ("cross c3, blue, undo", 1, "You can only put back 1 step.\n"),
+    ("cross c3, blue, undo 2", 2, "You can only put back 2 steps.\n"),
+    ("{"boil, ".repeat(1000)} restart", 1000, "You can only put back 1000 steps.\n"),
+  )
+
+  var session = Session()
+  _ = session.play(lines)
+  before = copy session
+  number = each("{waiting + 1}", "{Int.max_value()}", "18446744073709551617", "9".repeat(23))
+  expect session.play("redo {number}") == answer
+  expect session == before
+}
+
+test "a new step forgets the waiting steps, even if it's the one that was next" {
+  var session = Session()
+  expect session.play("cross c3, blue, boil, undo 3, cross c3, redo") == none_waiting
+  expect session.play("steps") == "Step 1: stamp cross c3\n"
+  expect session.play("undo, redo 2") == "You can only put back 1 step.\n"
+  expect session.play("redo").starts_with("Put back: stamp cross c3\n")
+}
+
+test "no other line forgets them" {
+  var session = Session()
+  _ = session.play("cross c2, blue, undo 2, dip red, cross z9, stamp, rinse, undo, restart")
+  _ = session.play("steps, best, hint, look, chart, patterns, help, , next, boil, play 1")
+  expect session.play("redo 2")
+    == last_answer("cross c2, blue").replace("Step 2: dip blue", "Put back 2 steps.")
+  expect session.play("hint") == last_answer("cross c2, blue, hint")
+}
+
+test "each pattern has its own waiting steps" {
+  var session = Session()
+  expect session.play("cross c3, blue, undo, play 2, redo") == none_waiting
+  expect session.play("bud c3, yellow, restart, play 1, patterns").lines()[..2]
+    == ["> 1  Jasmine       par 3   begun", "  2  Marigold      par 5"]
+  expect session.play("redo 2") == "You can only put back 1 step.\n"
+  expect session.play("redo").starts_with("Put back: dip blue\n")
+  expect session.play("boil, next, redo 2")
+    == last_answer("play 2, bud c3, yellow").replace("Step 2: dip yellow", "Put back 2 steps.")
+}
+
 test "a line that's refused says why" {
   expect last_answer("red") == "This pattern has no red dye. Dyes: blue.\n"
   expect last_answer("gem c3") == "This pattern has no gem stamp. Stamps: cross.\n"
@@ -165,7 +247,7 @@ test "outside the help, the game only names steps that the open pattern takes" {
   page = each(0..book.pages.size)
   var session = Session()
   _ = session.play("play {page + 1}")
-  commands = "stamp dip boil undo restart hint look chart patterns rinse".words().list()
+  commands = "stamp dip boil undo redo restart hint look chart patterns rinse".words().list()
   tools = Stamp.all.map(stamp => stamp.name) + Dye.all.map(dye => dye.name)
   var named = Set<Step>()
   for first in commands + tools {
@@ -406,7 +488,7 @@ fn Pair.stop_and_resume(edit self) {
 }
 
 // Each number chooses among the pattern's own tools or squares.
-type Move = stamp(u8, u8) | dip(u8) | boil | undo | undo_several(u8)
+type Move = stamp(u8, u8) | dip(u8) | boil | undo | undo_several(u8) | redo | redo_several(u8)
 
 fn Move.line(self, puzzle: model.Puzzle) -> Text {
   width = puzzle.picture[0].size
@@ -419,6 +501,8 @@ fn Move.line(self, puzzle: model.Puzzle) -> Text {
     :boil => "boil"
     :undo => "undo"
     :undo_several(count) => "undo {count % 5}"
+    :redo => "redo"
+    :redo_several(count) => "redo {count % 5}"
   }
 }
 
@@ -444,7 +528,31 @@ test "undo with a number leaves what that many single undos would" (moves: List<
   }
 }
 
-type Command = look | chart | steps | best | patterns | next | restart | undo | hint
+test "redo with a number reverses that undo, and leaves what single redos would" (
+  moves: List<Move>,
+) {
+  var pair = Pair()
+  pair.play("play {1 + Sim.below(book.pages.size)}")
+  pair.follow_recipe(Sim.below(3))
+  for move in moves { pair.play(move.line(pair.game.puzzle())) }
+
+  var session = copy pair.session
+  for count in 1..=session.attempt().steps.size {
+    _ = session.play("undo {count}, redo {count}")
+    expect session == pair.session
+  }
+
+  pair.play("restart")
+  var one_by_one = copy pair.session
+  for count in 1..=pair.session.attempt().waiting.size {
+    var at_once = copy pair.session
+    _ = at_once.play("redo {count}")
+    _ = one_by_one.play("redo")
+    expect at_once == one_by_one
+  }
+}
+
+type Command = look | chart | steps | best | patterns | next | restart | undo | redo | hint
 
 // Random steps seldom finish a cloth, so `recipe` starts again and goes to the end, or nearly.
 // `slow_recipe` wastes a few steps first, and always goes to the end.

@@ -26,6 +26,7 @@ pub const help = """
   These are free:
     undo, undo 3     take back one step, or that many
     restart          take back all of them
+    redo, redo 3     put back one step that was taken back, or that many
     hint             suggest the next step of a shortest way to finish
     look, chart      show the cloth again, or how the dyes combine
     steps, best      list the steps on this cloth, or those of your best finish
@@ -126,6 +127,14 @@ pub fn too_few_steps(taken: Size) -> Text {
     0 => "There's no step to take back.\n"
     1 => "You've only taken 1 step.\n"
     else => "You've only taken {taken} steps.\n"
+  }
+}
+
+pub fn too_few_waiting(waiting: Size) -> Text {
+  match waiting {
+    0 => "There's no step to put back.\n"
+    1 => "You can only put back 1 step.\n"
+    else => "You can only put back {waiting} steps.\n"
   }
 }
 

@@ -37,3 +37,17 @@ grep -q 'It can be finished in 13 more steps' out
 grep -q "You've only taken 20000 steps" out
 grep -q 'Took back 20000 steps' out
 grep -q 'Steps: 0 ' out
+
+# Nor does putting it back, a step at a time or all at once.
+{
+  echo 'play 12'
+  awk 'BEGIN { for (i = 0; i < 10000; i++) print "star d4\nboil" }'
+  echo restart
+  awk 'BEGIN { for (i = 0; i < 10000; i++) print "redo" }'
+  printf 'redo '
+  head -c 10000000 /dev/zero | tr '\0' 9
+  printf '\nredo 10000\n'
+} | timeout 60 "$PROGRAM" | tail -n 20 > out
+grep -q 'You can only put back 10000 steps' out
+grep -q 'Put back 10000 steps' out
+grep -q 'Steps: 20000 ' out

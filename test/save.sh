@@ -45,3 +45,7 @@ grep -q '^Step 200001: boil' out
   printf 'wax-before-dye 1\nopen 12\ncloth 12: boil\nredo 12: stamp star d4, boil'
   awk 'BEGIN { for (i = 1; i < 100000; i++) printf ", stamp star d4, boil"; print "" }'
 } | cmp - long.txt
+
+# What was undone can be put back in a later game.
+echo 'redo 200000' | timeout 60 "$PROGRAM" --save long.txt > out
+grep -q '^Steps: 200001 ' out
