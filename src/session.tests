@@ -674,3 +674,30 @@ test "a file is read as if it were played, or refused at its first line that cou
 
   expect save_format.decode(text) == played.session
 }
+
+test "a redo line is read just when its steps could be typed next, and redo then plays them" (
+  saved: SavedSteps,
+  is_redo_first: Bool,
+) {
+  // The cloth gets some of the steps, as far as they can be played, and the rest wait.
+  page = Sim.below(4)
+  steps = saved.typed(book.pages[page])
+  var taken = Sim.below(steps.size + 1)
+  while taken > 0 and not could_be_saved(page, steps[..taken], false) { taken -= 1 }
+
+  cloth = if taken == 0 { "" } else { "cloth {page + 1}: {steps[..taken].join(", ")}" }
+  redo = "redo {page + 1}: {steps[taken..].join(", ")}"
+  lines = if is_redo_first { "{redo}\n{cloth}" } else { "{cloth}\n{redo}" }
+  text = "wax-before-dye 1\n{lines}\nopen {page + 1}\n"
+  if taken == steps.size or not could_be_saved(page, steps, false) {
+    expect save_format.decode(text + "rubbish") fails save_format.BadLine { number, .. }
+      and number == if is_redo_first { 2 } else { 3 }
+    return
+  }
+
+  var played = Pair(), resumed = save_format.decode(text)
+  played.play("play {page + 1}")
+  for step in steps { played.play(step) }
+  _ = resumed.play("redo {steps.size - taken}")
+  expect resumed == played.session
+}
