@@ -13,6 +13,7 @@ pub type Attempt {
 }
   // The player only ever uses the tools that are given.
   claim every step in @steps { allows(@pattern.tools, @pattern.blank, step) }
+  claim every step in @waiting { allows(@pattern.tools, @pattern.blank, step) }
 
   // The cloth is exactly what those steps make of a blank one, even after an undo.
   claim @cloth.squares.size == @pattern.blank.squares.size
@@ -27,7 +28,11 @@ pub spec fn is_playable(pattern: Pattern, steps: [Step]) -> Bool {
   }
 }
 
+// The steps on the cloth, and then those that wait. Undo and redo only move the line between them.
+pub spec fn Attempt.history(self) -> [Step] { @steps + @waiting.reversed() }
+
 // Playing could have led here: to these steps, and to this best, which a finished cloth can't beat.
+// The waiting steps could be played next.
 pub spec fn Attempt.could_be_played(self) -> Bool {
   is_best_real = if @best is some(best) {
     is_playable(@pattern, best) and finishes(@pattern.blank, best)
@@ -37,12 +42,12 @@ pub spec fn Attempt.could_be_played(self) -> Bool {
     @best is some(best) and best.size <= @steps.size
   }
 
-  is_playable(@pattern, @steps) and is_best_real and is_finish_counted
+  is_playable(@pattern, @history()) and is_best_real and is_finish_counted
 }
 
 pub fn Attempt.new(take pattern: Pattern) -> Attempt {
   claim result.pattern == old pattern and result.steps.is_empty()
-  claim result.best is none
+  claim result.best is none and result.waiting.is_empty()
 
   Attempt { cloth: pattern.blank, pattern, steps: [], best: none, waiting: [] }
 }
@@ -54,6 +59,7 @@ pub fn Attempt.steps_ahead(self) -> List<Step> { @waiting.reversed() }
 pub fn Attempt.take_step(edit self, step: Step) {
   claim succeeds == allows(@pattern.tools, @pattern.blank, step)
   claim @steps == if succeeds { old @steps + [step] } else { old @steps }
+  claim if succeeds { @waiting.is_empty() } else { @waiting == old @waiting }
   claim @pattern == old @pattern
   claim if (old self).could_be_played() and not (old @cloth).is_finished() { @could_be_played() }
 
@@ -63,6 +69,8 @@ pub fn Attempt.take_step(edit self, step: Step) {
 }
 
 fn Attempt.apply(edit self, step: Step) {
+  proved require allows(@pattern.tools, @pattern.blank, step)
+
   @steps.push(step)
   @cloth = @cloth.after(step)
   if @cloth.is_finished() { @best = shorter(@best.take(), @steps) }
@@ -73,7 +81,7 @@ pub fn Attempt.undo(edit self, count: Size) -> List<Step>? {
   claim old @steps == if result is some(undone) { @steps + undone } else { @steps }
   claim if result is some(undone) { undone.size == count }
   claim (result is none) == (count > old @steps.size)
-  claim @pattern == old @pattern and @best == old @best
+  claim @pattern == old @pattern and @best == old @best and @history() == (old self).history()
   claim if (old self).could_be_played() { @could_be_played() }
 
   if count > @steps.size { return none }
@@ -92,10 +100,35 @@ pub fn Attempt.undo(edit self, count: Size) -> List<Step>? {
 
 // Puts back the next `count` waiting steps and returns them, or none if there aren't that many.
 pub fn Attempt.redo(edit self, count: Size) -> List<Step>? {
+  claim @steps == if result is some(redone) { old @steps + redone } else { old @steps }
+  claim if result is some(redone) { redone.size == count } else { self == old self }
+  claim (result is none) == (count > old @waiting.size)
+  claim @pattern == old @pattern and @history() == (old self).history()
+  claim if (old self).could_be_played() {
+    @could_be_played() and @best == best_after(old self, self)
+  }
+
   if count > @waiting.size { return none }
   redone = @waiting.split_off(@waiting.size - count).reversed()
-  for step in redone { @apply(step) }
+  for at, step in redone {
+    invariant @pattern == old @pattern and @steps == old @steps + redone[..at]
+    invariant @waiting == (old @waiting)[..old @waiting.size - count]
+    invariant if (old self).could_be_played() { @best == best_after(old self, self) }
+
+    @apply(step)
+  }
+
   redone
+}
+
+// Only a step that finishes the cloth can set a best, and a tie doesn't.
+pub spec fn best_after(was: Attempt, now: Attempt) -> List<Step>? {
+  has_just_finished = now.steps.size > was.steps.size and now.cloth.is_finished()
+  if not has_just_finished or (was.best is some(best) and best.size <= now.steps.size) {
+    return was.best
+  }
+
+  now.steps
 }
 
 // Why saved steps couldn't have come from playing. Steps are numbered from 1.
@@ -108,11 +141,14 @@ fn replay(take pattern: Pattern, steps: [Step]) -> Attempt {
     result.pattern == old pattern and result.steps == steps and result.could_be_played()
   }
 
-  claim if succeeds { result.best == finish_by(old pattern, steps) }
+  claim if succeeds {
+    result.best == finish_by(old pattern, steps) and result.waiting.is_empty()
+  }
 
   var attempt = Attempt(pattern)
   for at, step in steps {
     invariant attempt.pattern == old pattern and attempt.steps == steps[..at]
+    invariant attempt.waiting.is_empty()
     invariant attempt.could_be_played() and attempt.best == finish_by(old pattern, steps[..at])
 
     attempt.replay_step(at + 1, step)
@@ -153,8 +189,21 @@ pub fn Attempt.restore_best(edit self, steps: [Step]) {
 
 // Saved steps may wait only if they could be played on from the cloth, so restore that first.
 pub fn Attempt.restore_waiting(edit self, steps: [Step]) {
+  claim if (old self).could_be_played() {
+    @could_be_played() and succeeds == is_playable(@pattern, @steps + steps)
+  }
+
+  claim @pattern == old @pattern and @steps == old @steps and @best == old @best
+  claim if succeeds { @history() == @steps + steps }
+
   var trial = copy self
-  for at, step in steps { trial.replay_step(at + 1, step) }
+  for at, step in steps {
+    invariant trial.pattern == @pattern and trial.steps == @steps + steps[..at]
+    invariant if @could_be_played() { trial.could_be_played() }
+
+    trial.replay_step(at + 1, step)
+  }
+
   @waiting = steps.reversed()
 }
 
@@ -165,6 +214,33 @@ fn shorter(take earlier: List<Step>?, take later: List<Step>?) -> List<Step>? {
   } else {
     later
   }
+}
+
+// These two are only here to be proved, since a claim can't call undo or redo.
+pub fn redo_reverses_undo(was: Attempt, count: Size) -> Bool {
+  claim if was.could_be_played() { result }
+
+  var now = copy was
+  if now.undo(count) is none { return true }
+  now.redo(count) is not none and now == was
+}
+
+pub fn redo_is_that_many_single_redos(was: Attempt, count: Size) -> Bool {
+  claim if was.could_be_played() { result }
+
+  var at_once = copy was, one_by_one = copy was
+  if at_once.redo(count) is none { return at_once == was }
+  for done in 0..count {
+    invariant one_by_one.pattern == was.pattern and one_by_one.history() == was.history()
+    invariant one_by_one.steps.size == was.steps.size + done
+    invariant if was.could_be_played() {
+      one_by_one.could_be_played() and one_by_one.best == best_after(was, one_by_one)
+    }
+
+    _ = one_by_one.redo(1)
+  }
+
+  at_once == one_by_one
 }
 
 pub fn Attempt.is_ruined(self, square: Square) -> Bool {

@@ -1,6 +1,6 @@
 // Answers each line that the player types.
 import colors { ColorSupport }
-import ./attempt { Attempt }
+import ./attempt { Attempt, best_after }
 import ./book
 import ./cloth { Step }
 import ./notation { BadStep }
@@ -23,7 +23,7 @@ pub type Session {
   claim every attempt in @attempts { attempt.could_be_played() }
 
 pub fn Session.new(palette: ColorSupport = :plain) -> Session {
-  claim every attempt in result.attempts { attempt.steps.is_empty() and attempt.best is none }
+  claim every attempt in result.attempts { attempt.history().is_empty() and attempt.best is none }
 
   Session { attempts: book.pages.map(page => Attempt(page.pattern)), palette }
 }
@@ -65,6 +65,7 @@ pub fn Session.answer(edit self, line: Str) -> Text? {
 
   // A line does just this to the open pattern's steps, and they decide its cloth.
   claim @attempts[old @page].steps == steps_after(old @attempt(), typed)
+  claim @attempts[old @page].history() == history_after(old @attempt(), typed)
 
   // No line loses a best finish, or makes it worse.
   claim every at, attempt in old @attempts {
@@ -112,7 +113,7 @@ pub fn Session.answer(edit self, line: Str) -> Text? {
   }
 }
 
-// Only undo and restart take work away, and only an allowed step on an unfinished cloth adds any.
+// Only undo and restart take work away, and only redo or a new step adds any.
 spec fn steps_after(attempt: Attempt, typed: [Str]) -> [Step] {
   if typed is ["restart"] { return [] }
   if typed is ["undo"] { return attempt.steps[..max(attempt.steps.size - 1, 0)] }
@@ -122,23 +123,32 @@ spec fn steps_after(attempt: Attempt, typed: [Str]) -> [Step] {
     return attempt.steps[..attempt.steps.size - count]
   }
 
+  if typed is ["redo"] and attempt.waiting.size >= 1 {
+    return attempt.history()[..attempt.steps.size + 1]
+  }
+
+  if typed is ["redo", number]
+      and number.parse_digits(10) is some(count)
+      and count <= attempt.waiting.size {
+    return attempt.history()[..attempt.steps.size + count]
+  }
+
+  if new_step(attempt, typed) is some(step) { attempt.steps + [step] } else { attempt.steps }
+}
+
+// Only a new step forgets what's waiting. Any other line loses no step, and keeps them in order.
+spec fn history_after(attempt: Attempt, typed: [Str]) -> [Step] {
+  if new_step(attempt, typed) is some(step) { attempt.steps + [step] } else { attempt.history() }
+}
+
+spec fn new_step(attempt: Attempt, typed: [Str]) -> Step? {
   if notation.parse_step(typed) returns step
       and allows(attempt.pattern.tools, attempt.pattern.blank, step)
       and not attempt.cloth.is_finished() {
-    return attempt.steps + [step]
+    return step
   }
 
-  attempt.steps
-}
-
-// Only a step that finishes the cloth can set a best, and a tie doesn't.
-spec fn best_after(was: Attempt, now: Attempt) -> List<Step>? {
-  has_just_finished = now.steps.size > was.steps.size and now.cloth.is_finished()
-  if not has_just_finished or (was.best is some(best) and best.size <= now.steps.size) {
-    return was.best
-  }
-
-  now.steps
+  none
 }
 
 fn Session.introduction(self) -> Text {
@@ -161,7 +171,7 @@ fn Session.take_step(edit self, words: [Str]) -> Text {
   // Any other step that's allowed is taken, once.
   claim if notation.parse_step(words) returns step {
     if allows(before.pattern.tools, before.pattern.blank, step) and not before.cloth.is_finished() {
-      succeeds and @attempt().steps == before.steps + [step]
+      succeeds and @attempt().steps == before.steps + [step] and @attempt().waiting.is_empty()
     }
   }
 
