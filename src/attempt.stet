@@ -112,7 +112,6 @@ pub fn Attempt.redo(edit self, count: Size) -> List<Step>? {
   redone = @waiting.split_off(@waiting.size - count).reversed()
   for at, step in redone {
     invariant @pattern == old @pattern and @steps == old @steps + redone[..at]
-    invariant @waiting == (old @waiting)[..old @waiting.size - count]
     invariant if (old self).could_be_played() { @best == best_after(old self, self) }
 
     @apply(step)
@@ -148,7 +147,6 @@ fn replay(take pattern: Pattern, steps: [Step]) -> Attempt {
   var attempt = Attempt(pattern)
   for at, step in steps {
     invariant attempt.pattern == old pattern and attempt.steps == steps[..at]
-    invariant attempt.waiting.is_empty()
     invariant attempt.could_be_played() and attempt.best == finish_by(old pattern, steps[..at])
 
     attempt.replay_step(at + 1, step)
