@@ -15,7 +15,7 @@ pub type Attempt {
   claim every step in @steps { allows(@pattern.tools, @pattern.blank, step) }
   claim every step in @waiting { allows(@pattern.tools, @pattern.blank, step) }
 
-  // The cloth is exactly what those steps make of a blank one, even after an undo.
+  // The cloth is exactly what those steps make of a blank one, even after an undo or a redo.
   claim @cloth.squares.size == @pattern.blank.squares.size
   claim every at, square in @pattern.blank.squares {
     @cloth.squares[at] == square_after_all(square, @steps)
