@@ -1,4 +1,6 @@
 // These tests run the real main on a simulated machine.
+import file_details
+import io
 import server/scenarios {
   CommandResult, HostProcess, becomes_true, main_host, read_file, read_file_bytes, run_command,
   start_command, write_file,
@@ -300,5 +302,65 @@ test "a file that was rewritten isn't refused, even if it can't be read back" wi
     faults = "error(Disk.close, 1, failed(other)), error(Fs.read, 2, failed(other))"
     expect simulate(replay: faults, () => run_saved("blue")) == unbroken("cross c3", "blue")
     expect run_saved("steps") == unbroken("cross c3, blue", "steps")
+  })
+}
+
+const finished_save = "wax-before-dye 1\nopen 1\nbest 1: stamp cross c3, dip blue, boil\n"
+
+// Makes the link, or repoints it.
+fn point(link: Path, target: Path) {
+  main_host().run_function(() => {
+    io.remove(link)
+    file_details.make_symlink(target, link)
+  })
+}
+
+fn replace_folder(folder: Path, moved_to: Path) {
+  main_host().run_function(() => {
+    io.rename(folder, moved_to)
+    io.make_folders(folder)
+  })
+}
+
+// Types a step, and expects the game to stop for this reason in place of its answer.
+fn expect_no_save(process: HostProcess, file: Str, reason: Str = "something else has changed it") {
+  printed = process.stdout()
+  process.type_text("cross c2\nlook\n")
+  expect process.wait_for_exit(1s) == 1
+  expect process.stdout() == printed
+  expect process.stderr() == "wax-before-dye: can't save {file}: {reason}\n"
+}
+
+test "a link that's repointed during a game doesn't cost the other file" with scenarios {
+  scenarios.run(main, autostart: false, () => {
+    other = each(finished_save, "a shopping list\n")
+    write_file("b.txt", other)
+    point("current", "a.txt")
+    process = start_saved("current")
+    point("current", "b.txt")
+
+    expect_no_save(process, "current")
+    expect read_file("b.txt") == other
+    expect read_file("a.txt") == "wax-before-dye 1\nopen 1\n"
+  })
+}
+
+test "a folder that's replaced during a game keeps the finish that's made in it" with scenarios {
+  scenarios.run(main, autostart: false, () => {
+    is_link = each(false, true)
+    write_file(if is_link { "first/game.txt" } else { "saves/game.txt" }, "")
+    write_file("second/game.txt", "")
+    if is_link { point("saves", "first") }
+    first = start_saved("saves/game.txt")
+    if is_link { point("saves", "second") } else { replace_folder("saves", "first") }
+
+    second = start_saved("saves/game.txt")
+    for line in ["cross c3", "blue", "boil", "restart"] { type_line(second, line) }
+    if each(false, true) { type_line(second, "next") } else { second.close_input() }
+    kept = read_file(if is_link { "second/game.txt" } else { "saves/game.txt" })
+
+    expect_no_save(first, "saves/game.txt")
+    expect read_file(if is_link { "second/game.txt" } else { "saves/game.txt" }) == kept
+    expect (kept else "").contains("best 1: stamp cross c3, dip blue, boil")
   })
 }
