@@ -5,7 +5,9 @@ import server/scenarios {
   CommandResult, HostProcess, becomes_true, main_host, read_file, read_file_bytes, run_command,
   start_command, write_file,
 }
+import sim
 import tasks
+import ./save_format
 import ./screen
 
 test "the game ends at quit or at the end of its input" with scenarios {
@@ -362,5 +364,100 @@ test "a folder that's replaced during a game keeps the finish that's made in it"
     expect_no_save(first, "saves/game.txt")
     expect read_file(if is_link { "second/game.txt" } else { "saves/game.txt" }) == kept
     expect (kept else "").contains("best 1: stamp cross c3, dip blue, boil")
+  })
+}
+
+// What may happen while a game runs on "current", a link to a file in saves/.
+type Event =
+  | step
+  | look
+  | delete
+  | write(List<u8>)
+  | append(u8)
+  | cut_to(u8)
+  | flip_byte(u8)
+  | copy_to_other
+  | repoint(to_other: Bool)
+  | replace_folder
+
+fn held_by(file: Path) -> List<u8>? {
+  main_host().run_function(() => io.read(file) catch io.Error { reason: :missing, .. } { none })
+}
+
+fn put(file: Path, contents: [u8]) { main_host().run_function(() => io.save(file, contents)) }
+
+fn all_files() -> Map<Text, List<u8>> { main_host().edit_disk(disk => copy disk.files) }
+
+test "a game saves just when its file is missing, or holds what it last saved" (events: List<Event>)
+    with scenarios {
+  scenarios.run(main, autostart: false, () => {
+    write_file("saves/a.txt", "")
+    point("current", "saves/a.txt")
+    process = start_saved("current")
+
+    var session = Session(), saved = save_format.encode(session)
+    for at, event in events + [:step] {
+      held = held_by("current") else []
+      match event {
+        :step => {
+          if held_by("current") is not none and held != saved.bytes {
+            files = all_files()
+            expect_no_save(process, "current")
+            expect all_files() == files
+            return
+          }
+
+          type_line(process, "boil")
+          _ = session.answer("boil")
+          saved = save_format.encode(session)
+          expect held_by("current") == saved.bytes
+        }
+        :look => {
+          files = all_files()
+          type_line(process, "look")
+          expect all_files() == files
+        }
+        :delete => main_host().run_function(() => io.remove(file_details.resolve_link("current")))
+        :write(contents) => put("current", contents)
+        :append(byte) => put("current", held + [byte])
+        :cut_to(size) => put("current", held.first_items(size))
+        :flip_byte(flipped) => put(
+          "current",
+          List.filled_by(held.size, i => held[i] ^ u8(if i == flipped { 32 } else { 0 })),
+        )
+        :copy_to_other => put("saves/b.txt", held)
+        :repoint(to_other) => point("current", if to_other { "saves/b.txt" } else { "saves/a.txt" })
+        :replace_folder => replace_folder("saves", "./old{at}")
+      }
+    }
+  })
+}
+
+test "an edit during a save is only lost in the instant before the rename" with scenarios {
+  scenarios.run(main, autostart: false, () => {
+    // The edit comes before each file operation in turn, from the game's start to its end.
+    var lost_in_a_row = 0
+    for operation in 1..=100 {
+      write_file("game.txt", "wax-before-dye 1\n")
+      (result, edit_made) = sim.pause_at_file_operation(
+        operation,
+        1m,
+        () => run_saved("cross c2"),
+        _ => write_file("game.txt", finished_save),
+      )
+
+      if edit_made is none { return }
+      if result.exit_code != 0 {
+        expect result.stderr.ends_with("game.txt: something else has changed it\n")
+        expect read_file("game.txt") == finished_save
+      }
+
+      // No system call compares and renames at once. The library takes five operations to do both.
+      is_kept = (read_file("game.txt") else "").contains("best 1:")
+      lost_in_a_row = if is_kept { 0 } else { lost_in_a_row + 1 }
+      expect lost_in_a_row <= 5
+    }
+
+    panic("some operations weren't tried")
   })
 }
