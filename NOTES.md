@@ -24,6 +24,7 @@
 13. If `undo N` takes steps back, `redo N` straight after it leaves the cloth and its steps just as
     they were.
 14. `redo N` leaves just what N single redos would. If it's refused, it changes nothing.
+15. Once a game has started, it never replaces anything but what it last saved itself.
 
 ## Other rules
 - A cloth is finished only once it's bare. Boils are unlimited.
@@ -83,7 +84,13 @@
 - A folder, a pipe or a device is refused as FILE. So is a name that's too long to take ".lock". A
   symbolic link is followed, and stays a link.
 - If the disk reports an error at the start once FILE has been rewritten, or there's no telling
-  whether it has, the game goes on, since refusing FILE then could break rule 12.
-- FILE is only read at the start, so the next save replaces an edit that's made during a game.
+  whether it has, the game goes on, since refusing FILE then could break rule 12. If it hadn't been,
+  it isn't what the game last saved, and the next save fails.
+- When a game comes to save, FILE has to be missing, or hold exactly the bytes that it last saved.
+  Anything else, even a blank file, is left untouched, and the save fails with "can't save FILE:
+  something else has changed it". One that's no longer a readable file fails with that reason. A
+  line that changes nothing doesn't look at FILE.
+- A FILE that changes while the game is starting, after it was read, is refused with "can't write
+  FILE: something else has changed it".
 - If a later save fails, standard error says so in place of that line's answer, and the exit code is
   1.

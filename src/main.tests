@@ -301,7 +301,7 @@ test "whatever fails, the file is a whole save with every step that was answered
 test "a file that was rewritten isn't refused, even if it can't be read back" with scenarios {
   scenarios.run(main, autostart: false, () => {
     write_file("game.txt", "WAX-BEFORE-DYE 1\ncloth 1: cross c3\n")
-    faults = "error(Disk.close, 1, failed(other)), error(Fs.read, 2, failed(other))"
+    faults = "error(Disk.close, 1, failed(other)), error(Fs.read, 4, failed(other))"
     expect simulate(replay: faults, () => run_saved("blue")) == unbroken("cross c3", "blue")
     expect run_saved("steps") == unbroken("cross c3, blue", "steps")
   })
@@ -459,5 +459,23 @@ test "an edit during a save is only lost in the instant before the rename" with 
     }
 
     panic("some operations weren't tried")
+  })
+}
+
+test "a file that's no longer readable fails with that reason, at the next change" with scenarios {
+  scenarios.run(main, autostart: false, () => {
+    write_file("saves/game.txt", "")
+    point("current", "a.txt")
+    process = start_saved("current")
+    main_host().edit_disk(disk => { disk.denied = ["saves/game.txt"] })
+    (target, reason): (Path, Str) = each(
+      ("saves/game.txt", "access is denied"),
+      ("saves", "it's a folder"),
+      ("/dev/null", "it's a pipe, a socket or a device that can't be used here"),
+    )
+
+    point("current", target)
+    for line in ["look", "red", "undo"] { type_line(process, line) }
+    expect_no_save(process, "current", reason)
   })
 }

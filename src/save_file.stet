@@ -1,40 +1,48 @@
 // Keeps a game in the file that --save names.
 import colors { ColorSupport }
+import file_changes { Snapshot }
 import file_details
 import io
 import ./save_format
 import ./session { Session }
 
-// `saved` is the game in the file. Other games are kept out for as long as this value lasts.
+// `saved` is what this game last saved. Other games are kept out for as long as this value lasts.
 pub type SaveFile { path: Path, saved: Text, lock: io.Lock }
 
 // The message names the file, and says what went wrong.
 pub data Failure { message: Text }
 
 fn failure(path: Path, verb: Str, cause: io.Error) -> Failure {
+  if cause.reason is :changed {
+    return Failure { message: "can't {verb} {path.display()}: something else has changed it" }
+  }
+
   Failure { message: "can't {verb} {io.error(path, cause.reason).unquoted()}" }
 }
 
 // Reads the game and writes it back, which shows that it can be saved before any of it is played.
 pub fn open(take path: Path, palette: ColorSupport) -> (SaveFile, Session) {
   // The file is only ever replaced whole, under the lock, and once its contents have been accepted.
-  claim never uses files except [files.read, io.lock, io.save]
-  claim before io.save(_, _, _) { io.lock returned _ and save_format.decode returned _ }
-  claim before io.read(_, _) { io.lock returned _ }
+  claim never uses files except [files.read, io.lock, Snapshot.replace_if_unchanged]
+  claim before Snapshot.replace_if_unchanged(_, _, _) {
+    io.lock returned _ and save_format.decode returned _
+  }
+
+  claim before file_changes.snapshot(_, _) { io.lock returned _ }
 
   check_is_file(path) catch e { fail failure(path, "read", e) }
   lock = take_lock(path)
-  found = read(path) catch e { fail failure(path, "read", e) }
-  game = save_format.decode(found.utf8_lossy(), palette) catch bad {
+  found = file_changes.snapshot(path) catch e { fail failure(path, "read", e) }
+  game = save_format.decode((found.bytes else []).utf8_lossy(), palette) catch bad {
     fail Failure { message: "{path.display()}, line {bad.number}: {bad.reason()}" }
   }
 
   saved = save_format.encode(game)
-  io.save(path, saved) catch e {
+  found.replace_if_unchanged(path, saved) catch e {
     // A disk can fail after the new file is in place, and by then it's too late to refuse the old.
     // If there's no telling, play goes on, since both files hold the same game.
-    now = read(path) catch _ { copy saved.bytes }
-    if now == found or now != saved.bytes { fail failure(path, "write", e) }
+    now = file_changes.snapshot(path).bytes catch _ { copy saved.bytes }
+    if now == found.bytes or now != saved.bytes { fail failure(path, "write", e) }
   }
 
   (SaveFile { path, saved, lock }, game)
@@ -57,19 +65,35 @@ fn take_lock(path: Path) -> io.Lock {
   }
 }
 
-fn read(path: Path) -> List<u8> {
-  io.read(path) catch io.Error { reason: :missing, .. } { [] }
+// Reads the file, and fails with :changed unless it's missing or holds just this text.
+fn find_unchanged(path: Path, saved: Str) -> Snapshot {
+  check_is_file(path)
+  found = file_changes.snapshot(path, saved.size) catch io.Error { reason: :too_large, .. } {
+    fail io.error(path, :changed)
+  }
+
+  if found.bytes is some(held) and held != saved.bytes { fail io.error(path, :changed) }
+  found
 }
 
-// Saves the game, unless the file already holds it.
+// Saves the game, unless it's the one that was last saved.
 pub fn SaveFile.keep(edit self, game: Session) {
-  claim never uses files except [io.save]
-  claim before io.save(path, _, _) { path.display() == (old @path).display() }
+  claim never uses files except [files.read, Snapshot.replace_if_unchanged]
+  claim before Snapshot.replace_if_unchanged(_, path, _) { path.display() == (old @path).display() }
   claim if succeeds { @saved == save_format.encode(game) }
-  claim @saved == old @saved or any io.save(_, data, _) returned _ { data == @saved.bytes }
+  claim @saved == old @saved
+    or any Snapshot.replace_if_unchanged(_, _, data) returned _ { data == @saved.bytes }
+
+  // It never replaces anything but what it last saved.
+  claim before Snapshot.replace_if_unchanged(found, _, _) {
+    if found.bytes is some(held) { held == (old @saved).bytes }
+  }
 
   text = save_format.encode(game)
   if text == @saved { return }
-  io.save(@path, text) catch e { fail failure(@path, "save", e) }
+  find_unchanged(@path, @saved).replace_if_unchanged(@path, text) catch e {
+    fail failure(@path, "save", e)
+  }
+
   @saved = text
 }

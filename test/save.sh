@@ -27,12 +27,37 @@ done
 # A game that was killed doesn't.
 kill -9 "$(cat pid)"
 wait
+exec 3>&- 4<&-
 echo steps | "$PROGRAM" --save "$PWD/saves/game.txt" > out
 grep -q '^Step 1: stamp cross c3' out
 test -L link
 
 refused keys "it's a pipe"
 refused missing/game.txt 'no such file or folder'
+
+# Runs the command during a game on played/game.txt, and expects its next save to fail.
+stopped_by() {
+  rm -rf played
+  mkdir played
+  timeout 60 "$PROGRAM" --save played/game.txt < keys > answers 2> err &
+  exec 3> keys 4< answers
+  grep -q '^Steps: 0' <&4
+  sh -c "$1"
+  echo 'cross c2' >&3
+  code=0
+  wait $! || code=$?
+  exec 3>&- 4<&-
+  test "$code" = 1
+  test "$(cat err)" = "wax-before-dye: can't save played/game.txt: $2"
+}
+
+# A game doesn't replace what has taken its file's place, or read on through a pipe or a huge file.
+stopped_by 'mv played moved; cp -R saves played' 'something else has changed it'
+cmp saves/game.txt played/game.txt
+stopped_by 'truncate -s 100G played/game.txt' 'something else has changed it'
+stopped_by 'rm played/game.txt; mkfifo played/game.txt' \
+  "it's a pipe, a socket or a device that can't be used here"
+stopped_by 'rm -r played' 'no such file or folder'
 
 # A very long game is read, undone and saved without slowing down.
 {
