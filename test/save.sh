@@ -32,6 +32,21 @@ echo steps | "$PROGRAM" --save "$PWD/saves/game.txt" > out
 grep -q '^Step 1: stamp cross c3' out
 test -L link
 
+# Another user's game that has ended keeps nobody out. Only root can give its files away, and
+# without its capabilities it then obeys their modes like anyone else.
+if [ "$(id -u)" = 0 ] && setpriv --bounding-set=-all true; then
+  mkdir -m 777 shared
+  echo 'cross c3' | "$PROGRAM" --save shared/game.txt > out
+  chmod 666 shared/game.txt
+  chown 1234:1234 shared shared/game.txt shared/game.txt.lock
+  echo steps | setpriv --bounding-set=-all "$PROGRAM" --save shared/game.txt > out
+  grep -q '^Step 1: stamp cross c3' out
+
+  # While it runs, that's the reason that is given.
+  flock shared/game.txt.lock setpriv --bounding-set=-all "$PROGRAM" --save shared/game.txt \
+    < /dev/null 2>&1 | grep -q 'another running game is using it'
+fi
+
 refused keys "it's a pipe"
 refused missing/game.txt 'no such file or folder'
 
