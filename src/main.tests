@@ -1,5 +1,6 @@
 // These tests run the real main on a simulated machine.
 import file_details
+import file_trees
 import io
 import server/scenarios {
   CommandResult, HostProcess, becomes_true, main_host, read_file, read_file_bytes, run_command,
@@ -477,5 +478,44 @@ test "a file that's no longer readable fails with that reason, at the next chang
     point("current", target)
     for line in ["look", "red", "undo"] { type_line(process, line) }
     expect_no_save(process, "current", reason)
+  })
+}
+
+// The simulated disk only enforces an owner's rights, so this gives the owner those of anyone else.
+// That user may read and write the save.
+fn become_another_user(folder: Path) {
+  main_host().run_function(() => {
+    for name in io.list_names(folder) {
+      file: Path = "{folder}/{name}"
+      details = file_details.metadata(file, false) else panic("it was just listed")
+      mode = match name {
+        "game.txt" => 0o666
+        // On a real disk, a kill can come before a save's draft has been given its permissions.
+        _ if file_trees.is_unfinished(name) => 0
+        else => (details.mode & 0o7) * 0o111
+      }
+
+      file_details.chmod(file, mode)
+    }
+  })
+}
+
+test "wherever a game is killed or ends, another user can play its save" with scenarios {
+  scenarios.run(main, autostart: false, () => {
+    for operation in 1..=100 {
+      folder: Path = "./shared{operation}"
+      main_host().run_function(() => io.make_folders(folder))
+      command = "--save shared{operation}/game.txt"
+      (_, killed) =
+        sim.pause_at_file_operation(operation, 1m, () => run_command(command, "boil"), sim.kill)
+
+      become_another_user(folder)
+      result = run_command(command, "cross c3\nsteps")
+      expect result.exit_code == 0
+      expect ["", "boil"].any(lines => result.stdout == unbroken(lines, "cross c3, steps").stdout)
+      if killed is none { return }
+    }
+
+    panic("some operations weren't tried")
   })
 }
