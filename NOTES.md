@@ -1,9 +1,10 @@
 # Notes
 
 ## Open questions about the spec
-- **Is a `redo` line in the save acceptable?** The ticket on `redo` doesn't mention saving, but
-  rule 10 can only hold if waiting steps are saved. Older saves still open, so the first line is
-  still `wax-before-dye 1`. A build from before `redo` refuses a save that has such a line.
+- **Should a save be shared in a sticky folder, such as /tmp, or by someone outside its group?**
+  "Whoever may read and write FILE and its folder can play it" doesn't hold there. The system won't
+  let them put a new file in its place with the same rights, and writing over it would break rule
+  10, so they're still refused.
 
 ## Rules that must always hold
 1. A waxed square never changes color.
@@ -25,6 +26,7 @@
     they were.
 14. `redo N` leaves just what N single redos would. If it's refused, it changes nothing.
 15. Once a game has started, it never replaces anything but what it last saved itself.
+16. A game that has ended or been killed keeps nobody out of a save, and a running one still does.
 
 ## Other rules
 - A cloth is finished only once it's bare. Boils are unlimited.
@@ -81,6 +83,9 @@
 - FILE is refused with the reason but no line if it can't be read or written, or if another running
   game is using it. A game that was killed isn't using it. The empty FILE.lock stays even beside a
   FILE that was refused.
+- Whoever may read and write FILE and its folder can play it, whoever played last. So a new
+  FILE.lock has mode 666, whatever the umask. One that's already there is left as it is, and FILE is
+  refused if it can't be opened.
 - A folder, a pipe or a device is refused as FILE. So is a name that's too long to take ".lock". A
   symbolic link is followed, and stays a link.
 - If the disk reports an error at the start once FILE has been rewritten, or there's no telling

@@ -3,6 +3,7 @@ import colors { ColorSupport }
 import file_changes { Snapshot }
 import file_details
 import io
+import unix { ProcessControl }
 import ./save_format
 import ./session { Session }
 
@@ -23,10 +24,8 @@ fn failure(path: Path, verb: Str, cause: io.Error) -> Failure {
 // Reads the game and writes it back, which shows that it can be saved before any of it is played.
 pub fn open(take path: Path, palette: ColorSupport) -> (SaveFile, Session) {
   // The file is only ever replaced whole, under the lock, and once its contents have been accepted.
-  claim never uses files except [files.read, io.lock, Snapshot.replace_if_unchanged]
-  claim before Snapshot.replace_if_unchanged(_, _, _) {
-    io.lock returned _ and save_format.decode returned _
-  }
+  claim never uses files except [files.read, io.lock, make_lock_file, overwrite]
+  claim before overwrite(_, _, _) { io.lock returned _ and save_format.decode returned _ }
 
   claim before file_changes.snapshot(_, _) { io.lock returned _ }
 
@@ -38,7 +37,7 @@ pub fn open(take path: Path, palette: ColorSupport) -> (SaveFile, Session) {
   }
 
   saved = save_format.encode(game)
-  found.replace_if_unchanged(path, saved) catch e {
+  overwrite(path, found, saved) catch e {
     // A disk can fail after the new file is in place, and by then it's too late to refuse the old.
     // If there's no telling, play goes on, since both files hold the same game.
     now = file_changes.snapshot(path).bytes catch _ { copy saved.bytes }
@@ -59,9 +58,48 @@ fn check_is_file(path: Path) {
 // so that two names for one save share a lock. It's never removed, since a game that had just
 // opened it could then lock a file that the next game can't see.
 fn take_lock(path: Path) -> io.Lock {
-  io.lock("{file_details.resolve_link(path)}.lock", 0s) catch e {
+  {
+    lock_path: Path = "{file_details.resolve_link(path)}.lock"
+    make_lock_file(lock_path)
+    io.lock(lock_path, 0s)
+  } catch e {
     reason = if e.reason is :busy { "another running game is using it" } else { e.unquoted() }
     fail Failure { message: "can't use {path.display()}: {reason}" }
+  }
+}
+
+// Anyone may open it, since there's no telling who will be given the save later. It's created with
+// that mode, as a kill could come before a chmod.
+fn make_lock_file(path: Path) {
+  var cause: io.Error? = none
+  umask = ProcessControl.umask(0)
+  _ = io.create_new(path, replacing: none) catch e { cause = e }
+  _ = ProcessControl.umask(umask)
+  if cause is some(e) and e.reason is not :exists { fail e }
+}
+
+// Replaces the file, or fails with :changed if it's no longer as it was found.
+fn overwrite(path: Path, found: Snapshot, text: Str) {
+  claim never uses files except [files.read, Snapshot.replace_if_unchanged, io.save]
+  claim before Snapshot.replace_if_unchanged(expected, to, data) {
+    expected.bytes == found.bytes and to.display() == path.display() and data == text.bytes
+  }
+
+  claim before io.save(to, data, _) {
+    last file_changes.snapshot returned now
+      and now.bytes == found.bytes
+      and to.display() == path.display()
+      and data == text.bytes
+  }
+
+  claim if succeeds {
+    Snapshot.replace_if_unchanged returned _ or io.save returned _
+  }
+
+  found.replace_if_unchanged(path, text) catch io.Error { reason: :denied, .. } {
+    // Another user's killed game can leave a draft that blocks that call, but not a plain save.
+    if file_changes.snapshot(path).bytes != found.bytes { fail io.error(path, :changed) }
+    io.save(path, text)
   }
 }
 
@@ -78,22 +116,19 @@ fn find_unchanged(path: Path, saved: Str) -> Snapshot {
 
 // Saves the game, unless it's the one that was last saved.
 pub fn SaveFile.keep(edit self, game: Session) {
-  claim never uses files except [files.read, Snapshot.replace_if_unchanged]
-  claim before Snapshot.replace_if_unchanged(_, path, _) { path.display() == (old @path).display() }
+  claim never uses files except [files.read, overwrite]
+  claim before overwrite(path, _, _) { path.display() == (old @path).display() }
   claim if succeeds { @saved == save_format.encode(game) }
-  claim @saved == old @saved
-    or any Snapshot.replace_if_unchanged(_, _, data) returned _ { data == @saved.bytes }
+  claim @saved == old @saved or any overwrite(_, _, text) returned _ { text == @saved }
 
   // It never replaces anything but what it last saved.
-  claim before Snapshot.replace_if_unchanged(found, _, _) {
+  claim before overwrite(_, found, _) {
     if found.bytes is some(held) { held == (old @saved).bytes }
   }
 
   text = save_format.encode(game)
   if text == @saved { return }
-  find_unchanged(@path, @saved).replace_if_unchanged(@path, text) catch e {
-    fail failure(@path, "save", e)
-  }
+  overwrite(@path, find_unchanged(@path, @saved), text) catch e { fail failure(@path, "save", e) }
 
   @saved = text
 }

@@ -47,6 +47,11 @@ if [ "$(id -u)" = 0 ] && setpriv --bounding-set=-all true; then
     < /dev/null 2>&1 | grep -q 'another running game is using it'
 fi
 
+# Only the lock file is opened up. A new save follows the umask.
+(umask 077; "$PROGRAM" --save private.txt < /dev/null > out)
+ls -l private.txt | grep -q '^-rw-------'
+ls -l private.txt.lock | grep -q '^-rw-rw-rw-'
+
 refused keys "it's a pipe"
 refused missing/game.txt 'no such file or folder'
 
