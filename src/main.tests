@@ -519,3 +519,15 @@ test "wherever a game is killed or ends, another user can play its save" with sc
     panic("some operations weren't tried")
   })
 }
+
+test "a game that has saved in a new place keeps others out of that one" with scenarios {
+  scenarios.run(main, autostart: false, () => {
+    point("current", "a.txt")
+    process = start_saved("current")
+    point("current", "game.txt")
+    type_line(process, "boil")
+
+    expect run_saved("blue") == refused("can't use game.txt: another running game is using it")
+    expect run_command("--save a.txt", input: "blue") == unbroken("", "blue")
+  })
+}
