@@ -373,6 +373,7 @@ type Event =
   | step
   | look
   | delete
+  | delete_lock
   | write(List<u8>)
   | append(u8)
   | cut_to(u8)
@@ -389,8 +390,9 @@ fn put(file: Path, contents: [u8]) { main_host().run_function(() => io.save(file
 
 fn all_files() -> Map<Text, List<u8>> { main_host().edit_disk(disk => copy disk.files) }
 
-test "a game saves just when its file is missing, or holds what it last saved" (events: List<Event>)
-    with scenarios {
+test "a game saves and keeps others out just when its file is missing or unchanged" (
+  events: List<Event>,
+) with scenarios {
   scenarios.run(main, autostart: false, () => {
     write_file("saves/a.txt", "")
     point("current", "saves/a.txt")
@@ -412,6 +414,8 @@ test "a game saves just when its file is missing, or holds what it last saved" (
           _ = session.answer("boil")
           saved = save_format.encode(session)
           expect held_by("current") == saved.bytes
+          expect run_command("--save current")
+            == refused("can't use current: another running game is using it")
         }
         :look => {
           files = all_files()
@@ -419,6 +423,8 @@ test "a game saves just when its file is missing, or holds what it last saved" (
           expect all_files() == files
         }
         :delete => main_host().run_function(() => io.remove(file_details.resolve_link("current")))
+        :delete_lock =>
+          main_host().run_function(() => io.remove("{file_details.resolve_link("current")}.lock"))
         :write(contents) => put("current", contents)
         :append(byte) => put("current", held + [byte])
         :cut_to(size) => put("current", held.first_items(size))
