@@ -86,6 +86,9 @@
 - Whoever may read and write FILE and its folder can play it, whoever played last. So a new
   FILE.lock has mode 666, whatever the umask. One that's already there is left as it is, and FILE is
   refused if it can't be opened.
+- If FILE comes to lead somewhere else, or its lock file is deleted, the game takes the lock there
+  at its next save, and lets go of the old one. If a second game has got in meanwhile, the first of
+  them to save goes on, and the other's save fails.
 - A folder, a pipe or a device is refused as FILE. So is a name that's too long to take ".lock". A
   symbolic link is followed, and stays a link.
 - If the disk reports an error at the start once FILE has been rewritten, or there's no telling

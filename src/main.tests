@@ -537,3 +537,24 @@ test "a game that has saved in a new place keeps others out of that one" with sc
     expect run_command("--save a.txt", input: "blue") == unbroken("", "blue")
   })
 }
+
+test "of two games that get into one save, only the first to save goes on" with scenarios {
+  scenarios.run(main, autostart: false, () => {
+    first = start_saved("game.txt")
+    scenarios.remove_file("game.txt.lock")
+    second = start_saved("game.txt")
+
+    games = [(first, "blue"), (second, "boil")]
+    codes = simulate(only: [:slow], () => tasks.map(games, ((process, line)) => {
+      process.type_text(line + "\n")
+      process.close_input()
+      process.wait_for_exit(1m)
+    }))
+
+    winner = if codes[0] == 0 { 0 } else { 1 }
+    expect codes[winner] == 0 and codes[1 - winner] == 1
+    expect games[1 - winner].0.stderr()
+      == "wax-before-dye: can't save game.txt: something else has changed it\n"
+    expect run_saved("steps") == unbroken(games[winner].1, "steps")
+  })
+}

@@ -116,7 +116,7 @@ fn find_unchanged(path: Path, saved: Str) -> Snapshot {
 
 // Saves the game, unless it's the one that was last saved.
 pub fn SaveFile.keep(edit self, game: Session) {
-  claim never uses files except [files.read, overwrite]
+  claim never uses files except [files.read, overwrite, take_lock]
   claim before overwrite(path, _, _) { path.display() == (old @path).display() }
   claim if succeeds { @saved == save_format.encode(game) }
   claim @saved == old @saved or any overwrite(_, _, text) returned _ { text == @saved }
@@ -131,4 +131,8 @@ pub fn SaveFile.keep(edit self, game: Session) {
   overwrite(@path, find_unchanged(@path, @saved), text) catch e { fail failure(@path, "save", e) }
 
   @saved = text
+
+  // The save may have gone to a new place, so the lock follows it. Usually it's busy because this
+  // game has it. If it can't be had for any other reason, the check above still guards the file.
+  @lock = take_lock(@path) catch _ { return }
 }
