@@ -130,6 +130,19 @@ test "steps that were taken back still wait after stopping, until a new step" wi
   })
 }
 
+test "steps that wait on a ruined cloth can all be put back, beside an old lock" with scenarios {
+  scenarios.run(main, autostart: false, () => {
+    write_file("game.txt", "wax-before-dye 1\nredo 1: cross c3, blue, boil, boil\ncloth 1: blue\n")
+    write_file("game.txt.lock", "")
+    played = "blue, cross c3, blue, boil, boil, undo 4"
+    first = "steps, redo 4, restart, cross c3, blue, boil, undo"
+    expect run_saved(first) == unbroken(played, first)
+
+    second = "best, redo, undo 3, redo 3, patterns"
+    expect run_saved(second) == unbroken("{played}, {first}", second)
+  })
+}
+
 test "a missing or blank file starts a new game, which is written at once" with scenarios {
   scenarios.run(main, autostart: false, () => {
     if each(false, true) { write_file("game.txt", each("", " \r\n\n")) }

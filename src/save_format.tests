@@ -73,6 +73,39 @@ test "no step waits after the finish, and a redo line can be the first bad one" 
   expect refusal("wax-before-dye 1\n{lines}{each("", "\nrubbish")}") == reason
 }
 
+test "a redo line is blamed for a step after the finish only if nothing else is wrong" {
+  too_far = "redo 1: cross c3, blue, boil, boil"
+  (lines, reason) = each(
+    (
+      "{too_far}, red\ncloth 1: pink",
+      "2: Step 5 isn't allowed. This pattern has no red dye. Dyes: blue.",
+    ),
+    (
+      "{too_far}\ncloth 1 blue",
+      "3: Expected \"open N\", \"best N: STEPS\", \"cloth N: STEPS\" or \"redo N: STEPS\".",
+    ),
+    ("{too_far}\ncloth 1: blue", "accepted"),
+    (
+      "cloth 1: cross c3\nredo 1: blue, boil, boil\n\nopen 13",
+      "5: The book only has patterns 1 to 12.",
+    ),
+    (
+      "{too_far}, cross h1",
+      "2: Step 5 isn't allowed. h1 isn't on the cloth, and a stamp's middle has to be.",
+    ),
+    (
+      "cloth 1: cross c3, blue, boil\nredo 1: red",
+      "3: Step 1 isn't allowed. This pattern has no red dye. Dyes: blue.",
+    ),
+    (
+      "open 2\nredo 2: red, boil, boil\n{too_far}\ncloth 2: bud c3, yellow, star c3",
+      "3: Step 3 comes after the cloth is finished.",
+    ),
+  )
+
+  expect refusal("wax-before-dye 1\n{lines}\n") == reason
+}
+
 test "a blank text, or just the first line, is a new game" {
   expect decode(each("", "\n", " \t\r\n\r\n", "wax-before-dye 1", "\u{feff}")) == Session()
 }
