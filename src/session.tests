@@ -701,3 +701,59 @@ test "a redo line is read just when its steps could be typed next, and redo then
   _ = resumed.play("redo {steps.size - taken}")
   expect resumed == played.session
 }
+
+type Label = best | cloth | redo
+data DrawnLine { label: Label, is_second_page: Bool, steps: SavedSteps, is_mistyped: Bool }
+
+fn DrawnLine.page(self) -> Int {
+  if @is_second_page { 1 } else { 0 }
+}
+
+fn DrawnLine.typed(self) -> List<Text> { @steps.typed(book.pages[@page()]) }
+
+fn DrawnLine.text(self) -> Text {
+  "{@label.name} {@page() + 1}{if @is_mistyped { "" } else { ":" }} {@typed().join(", ")}\n"
+}
+
+// Says whether the line is wrong whatever the cloths are.
+fn DrawnLine.is_wrong(self, above: [DrawnLine]) -> Bool {
+  if @is_mistyped or above.any(line => line.label == @label and line.page() == @page()) {
+    return true
+  }
+
+  if @label is not :redo {
+    return not could_be_saved(@page(), @typed(), @label is :best)
+  }
+
+  @typed().is_empty() or @typed().any(step => not could_be_saved(@page(), [step], false))
+}
+
+fn line_to_blame(lines: [DrawnLine]) -> Int? {
+  for at, line in lines {
+    if line.is_wrong(lines[..at]) { return at }
+  }
+
+  lines.find_where(line => {
+    cloth = lines.filter(other => other.label is :cloth and other.page() == line.page())
+    steps = cloth.flat_map(other => other.typed()) + line.typed()
+    line.label is :redo and not could_be_saved(line.page(), steps, false)
+  })
+}
+
+test "a refusal names the first line that's wrong in itself, or else a redo past the finish" (
+  drawn: List<DrawnLine>,
+) {
+  // Each line that's blamed is taken out, until the file opens.
+  var lines = copy drawn
+  loop {
+    text = "wax-before-dye 1\n{lines.map(line => line.text()).join("")}"
+    blamed = line_to_blame(lines) else {
+      _ = save_format.decode(text)
+      return
+    }
+
+    expect save_format.decode(text) fails save_format.BadLine { number, .. }
+      and number == blamed + 2
+    _ = lines.remove(blamed)
+  }
+}
