@@ -27,6 +27,7 @@
 14. `redo N` leaves just what N single redos would. If it's refused, it changes nothing.
 15. Once a game has started, it never replaces anything but what it last saved itself.
 16. A game that has ended or been killed keeps nobody out of a save, and a running one still does.
+17. A refused save's message names a line that really is wrong.
 
 ## Other rules
 - A cloth is finished only once it's bare. Boils are unlimited.
@@ -76,10 +77,12 @@
   that isn't in the book, a second `open`, a pattern's second `best`, `cloth` or `redo`, a step
   that the game wouldn't take, or a `best` that doesn't finish. A spare comma counts as a step that
   can't be read.
-- A `redo` line goes on from its pattern's `cloth`, wherever that line is. If one of its steps would
-  come after the finish, `redo` is the bad line.
+- A `redo` line goes on from its pattern's `cloth`, wherever that line is. It's blamed for a step
+  after the finish only when nothing else in the file is wrong, and of several such lines, the
+  first. Otherwise the first other mistake is named, even if it's further along that same line.
+- Within a line, a step that can't be read is named before one that can't be taken.
 - A refusal prints nothing on standard output, and exits with 1. Standard error names FILE, its
-  first bad line (counting blank ones) and what's wrong with it.
+  first bad line (counting blank ones, and with that exception) and what's wrong with it.
 - FILE is refused with the reason but no line if it can't be read or written, or if another running
   game is using it. A game that was killed isn't using it. The empty FILE.lock stays even beside a
   FILE that was refused.

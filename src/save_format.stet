@@ -39,7 +39,11 @@ type Problem =
 
 pub type BadLine { pub readonly number: Size, problem: Problem }
 
-// Fails with the first BadLine. A blank text is a new game.
+// A line of waiting steps, each of which its pattern allows.
+data RedoLine { number: Size, page: Size, steps: List<Step> }
+
+// A blank text is a new game. Fails with the first BadLine, except that a redo line which runs past
+// the finish is only blamed if nothing else is wrong.
 pub fn decode(text: Str, palette: ColorSupport = :plain) -> Session {
   lower = text.trim_prefix(byte_order_mark).lower_ascii()
   lines = lower.lines()
@@ -48,26 +52,31 @@ pub fn decode(text: Str, palette: ColorSupport = :plain) -> Session {
     fail BadLine { number: top + 1, problem: :wrong_header }
   }
 
-  // A redo line goes on from its cloth, which may be further down, so those lines are read last.
-  // One of them could still be the first bad line, so reading carries on past any other.
-  var game = Session(palette), given = List<Subject>(), first_bad: BadLine? = none
-  for is_redo_pass in [false, true] {
-    for at in top + 1..lines.size {
-      line = lines[at]
-      if line.is_blank() or line.trim_start().starts_with("redo") != is_redo_pass { continue }
-      read_line(edit game, edit given, line) catch problem {
-        if first_bad is not some(bad) or at + 1 < bad.number {
-          first_bad = BadLine { number: at + 1, problem }
-        }
-      }
+  var game = Session(palette), given = List<Subject>(), redo_lines = List<RedoLine>()
+  for at in top + 1..lines.size {
+    if lines[at].is_blank() { continue }
+    read_line(edit game, edit given, edit redo_lines, at + 1, lines[at]) catch problem {
+      fail BadLine { number: at + 1, problem }
     }
   }
 
-  if first_bad is some(bad) { fail bad }
+  // Where the finish comes depends on the cloth, which is only certain once every line is good.
+  for line in redo_lines {
+    game.restore_waiting(line.page, line.steps) catch Unplayable(why) {
+      fail BadLine { number: line.number, problem: :unplayable(line.page, why) }
+    }
+  }
+
   game
 }
 
-fn read_line(edit game: Session, edit given: List<Subject>, line: Str) {
+fn read_line(
+  edit game: Session,
+  edit given: List<Subject>,
+  edit redo_lines: List<RedoLine>,
+  line_number: Size,
+  line: Str,
+) {
   (label, after_colon) = line.cut(':')
   match (label.words().list(), after_colon) {
     (["open", number], none) => {
@@ -91,12 +100,7 @@ fn read_line(edit game: Session, edit given: List<Subject>, line: Str) {
     (["redo", number], some(steps)) => {
       page = read_page(number)
       mark_given(edit given, :redo(page))
-      game.restore_waiting(page, read_steps(steps)) catch Unplayable(why) {
-        // If the cloth's own line is bad, there's no telling where the finish would come.
-        is_cloth_bad = given.has(:cloth(page)) and game.attempts[page].steps.is_empty()
-        if is_cloth_bad and why is :after_the_finish(_) { return }
-        fail Problem.unplayable(page, why)
-      }
+      redo_lines.push(RedoLine { number: line_number, page, steps: read_allowed(page, steps) })
     }
     else => fail Problem.unknown_form
   }
@@ -121,6 +125,19 @@ fn read_steps(text: Str) -> List<Step> {
     }
 
     steps.push(step)
+  }
+
+  steps
+}
+
+// Reads steps, and checks each against the pattern alone, whatever is on its cloth.
+fn read_allowed(page: Size, text: Str) -> List<Step> {
+  steps = read_steps(text)
+  pattern = book.pages[page].pattern
+  for at, step in steps {
+    if pattern.tools.refusal(pattern.blank, step) is some(refusal) {
+      fail Problem.unplayable(page, :refused(at + 1, refusal))
+    }
   }
 
   steps

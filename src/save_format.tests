@@ -57,13 +57,21 @@ test "saved waiting steps that finish the cloth count once they're put back" {
   expect game == game_after("cross c3, blue, boil")
 }
 
-test "no step waits after the finish, and a redo line can be the first bad one" {
+test "no step waits after the finish" {
   (lines, reason) = each(
     ("redo 1: boil, boil\ncloth 1: cross c3, blue", "2: Step 2 comes after the cloth is finished."),
     ("cloth 1: cross c3, blue, boil\nredo 1: boil", "3: Step 1 comes after the cloth is finished."),
+  )
+
+  expect refusal("wax-before-dye 1\n{lines}") == reason
+  expect refusal("wax-before-dye 1\n{lines}\nrubbish").starts_with("4: Expected ")
+}
+
+test "a redo line can be the first bad one" {
+  (lines, reason) = each(
     (
       "redo 1: boil\nopen 0\ncloth 1: cross c3, blue, boil",
-      "2: Step 1 comes after the cloth is finished.",
+      "3: The book only has patterns 1 to 12.",
     ),
     ("open 0\nredo 1: red", "2: The book only has patterns 1 to 12."),
     ("redo 1: red\ncloth 1:", "2: Step 1 isn't allowed. This pattern has no red dye. Dyes: blue."),

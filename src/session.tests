@@ -690,8 +690,14 @@ test "a redo line is read just when its steps could be typed next, and redo then
   lines = if is_redo_first { "{redo}\n{cloth}" } else { "{cloth}\n{redo}" }
   text = "wax-before-dye 1\n{lines}\nopen {page + 1}\n"
   if taken == steps.size or not could_be_saved(page, steps, false) {
-    expect save_format.decode(text + "rubbish") fails save_format.BadLine { number, .. }
-      and number == if is_redo_first { 2 } else { 3 }
+    redo_number = if is_redo_first { 2 } else { 3 }
+    expect save_format.decode(text) fails save_format.BadLine { number, .. }
+      and number == redo_number
+
+    is_only_too_long =
+      taken < steps.size and steps[taken..].all(step => could_be_saved(page, [step], false))
+    expect save_format.decode(text + "rubbish") fails save_format.BadLine { number: blamed, .. }
+      and blamed == if is_only_too_long { 5 } else { redo_number }
     return
   }
 
