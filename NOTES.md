@@ -1,11 +1,5 @@
 # Notes
 
-## Open questions about the spec
-- **Should a save be shared in a sticky folder, such as /tmp, or by someone outside its group?**
-  "Whoever may read and write FILE and its folder can play it" doesn't hold there. The system won't
-  let them put a new file in its place with the same rights, and writing over it would break rule
-  10, so they're still refused.
-
 ## Rules that must always hold
 1. A waxed square never changes color.
 2. Every bare square in a bath changes exactly as the chart says.
