@@ -14,7 +14,7 @@ import ./screen
 test "the game ends at quit or at the end of its input" with scenarios {
   scenarios.run(main, autostart: false, () => {
     greeting = "{Session().greeting()}\n"
-    expect run_command("", input: each("", "\n\n", "quit\ncross c3\n"))
+    expect run_command("", input: each("", "\n\n", "quit\ncross c3\n", "exit\nboil\n"))
       == CommandResult { stdout: greeting }
   })
 }

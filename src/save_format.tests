@@ -139,6 +139,22 @@ test "a finished cloth becomes the best if there's none, or it's shorter" {
     == game_after("{best}, restart, {cloth}")
 }
 
+test "saved bests count toward the closing line" {
+  var lines: List<Text> = ["\u{feff}wax-before-dye 1", "cloth 1: boil, cross c3", "cloth 4: yellow"]
+  for page in 1..book.pages.size {
+    wasted = if page + 1 == 7 { "boil, " } else { "" }
+    recipe = book.pages[page].pattern.recipe.map(notation.step_text).join(", ")
+    lines.push("best {page + 1}: {wasted}{recipe}")
+  }
+
+  var game = decode(lines.join("\n"))
+  expect (game.answer("next") else "").starts_with("Pattern 1 of 12")
+  for line in ["blue", "boil", "restart"] { _ = game.answer(line) }
+  expect game.answer("next") == "You've made all 12 patterns, 10 of them at par. Well done!\n"
+  for line in ["cross c3", "blue", "boil"] { _ = game.answer(line) }
+  expect game.answer("next") == "You've made all 12 patterns, 11 of them at par. Well done!\n"
+}
+
 test "the first line has to name the format" {
   first =
     each("wax-before-dye", "wax-before-dye 2", "wax-before-dye 01", "wax-before-dye 1 1", "open 1")
@@ -178,11 +194,18 @@ test "a line that comes twice is bad the second time" {
     == "5: This was already given further up."
 }
 
+test "a repeated line is refused as that, whatever else is wrong with it" {
+  expect refusal("wax-before-dye 1\nredo 1: boil\ncloth 1: boil\nredo 2: boil\nredo 01: pink\n")
+    == "5: This was already given further up."
+  expect refusal("wax-before-dye 1\nopen 1\nopen 13\n") == "3: This was already given further up."
+}
+
 test "every step has to be one that the game would take" {
   (steps, reason) = each(
     (" ", "There are no steps after the colon."),
     (",", "Step 1 can't be read as a stamp, a dip or a boil."),
     ("boil,", "Step 2 can't be read as a stamp, a dip or a boil."),
+    ("red, boil,", "Step 3 can't be read as a stamp, a dip or a boil."),
     ("boil, undo", "Step 2 can't be read as a stamp, a dip or a boil."),
     ("boil: boil", "Step 1 can't be read as a stamp, a dip or a boil."),
     ("boil, red", "Step 2 isn't allowed. This pattern has no red dye. Dyes: blue."),

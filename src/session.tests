@@ -207,7 +207,20 @@ test "a line that's refused says why" {
   expect last_answer("red") == "This pattern has no red dye. Dyes: blue.\n"
   expect last_answer("gem c3") == "This pattern has no gem stamp. Stamps: cross.\n"
   expect last_answer("cross f1") == "f1 isn't on the cloth, and a stamp's middle has to be.\n"
-  expect last_answer("rinse") == "I don't know that command. Type help for the list.\n"
+  expect last_answer("cross a6") == "a6 isn't on the cloth, and a stamp's middle has to be.\n"
+}
+
+test "a line that can't be read says what to type, and isn't a step" {
+  unknown = "I don't know that command. Type help for the list.\n"
+  bad_square = "Name one square for the stamp's middle, by letter and number, such as c3.\n"
+  (line, answer) = each(
+    ("boil c3", "A boil strips all the wax at once. Just type: boil\n"),
+    (each("rinse", "look around", "quit now"), unknown),
+    (each("cross", "cross 3c", "cross c0", "cross c3 c4"), bad_square),
+  )
+
+  expect last_answer(line) == answer
+  expect last_answer("{line}, steps") == "No steps yet.\n"
 }
 
 test "a mistyped step's example has the open pattern's first dye or stamp" {
@@ -283,6 +296,12 @@ test "any line gets whole lines back" (lines: List<Text>) {
 test "each pattern keeps its work while another is open" {
   expect last_answer("play 4").starts_with("Pattern 4 of 12: Two Rings\n")
   expect last_answer("cross c2, play 4, ring a1, restart, play 1") == last_answer("cross c2, look")
+}
+
+test "chart shows the open pattern's dyes" {
+  expect last_answer("chart") == view.chart([:blue])
+  expect last_answer("play 3, chart") == view.chart([:red, :blue])
+  expect last_answer("play 08, CHART") == view.chart([:yellow, :red, :blue])
 }
 
 test "play takes the number of a pattern" {
@@ -406,6 +425,8 @@ test "the whole book can be played through, within 80 columns" {
 test "a hint starts from the cloth as it is" {
   expect last_answer("hint") == "It can be finished in 3 more steps. Try: stamp cross c3\n"
   expect last_answer("cross c2, hint") == "It can be finished in 4 more steps. Try: boil\n"
+  expect last_answer("cross c2, boil, cross c3, hint")
+    == "It can be finished in 2 more steps. Try: dip blue\n"
   expect last_answer("cross c3, blue, hint") == "It can be finished in 1 more step. Try: boil\n"
   expect last_answer("cross c3, blue, boil, hint") == already_finished
 }
@@ -413,6 +434,7 @@ test "a hint starts from the cloth as it is" {
 test "a hint for a ruined cloth says how far to go back" {
   expect last_answer("cross c2, blue, hint").contains("Undo 1 step to")
   expect last_answer("cross c2, blue, boil, blue, hint").contains("Undo 3 steps to")
+  expect last_answer("play 12, red, blue, yellow, star d4, hint").contains("Undo 4 steps to")
 }
 
 test "a hint's count has no comma, so undo takes it" {
