@@ -26,7 +26,7 @@ test "a step needs the given tools and a square on the cloth" {
   expect attempt.take_step(step("ring c3")) fails :no_such_stamp(:ring)
   expect attempt.take_step(step("dip red")) fails :no_such_dye(:red)
   expect attempt.take_step(step(each("cross f1", "cross a6"))) fails :off_the_cloth(_)
-  expect attempt.steps.is_empty()
+  expect attempt.steps().is_empty()
 }
 
 test "a misplaced stamp ruins nothing until the bath, and undo takes the bath back" {

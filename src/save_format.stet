@@ -14,8 +14,8 @@ pub fn encode(game: Session) -> Text {
   var text = "{header}\nopen {game.page + 1}\n"
   for page, attempt in game.attempts {
     if attempt.best is some(best) { text.add(steps_line("best", page, best)) }
-    if not attempt.steps.is_empty() { text.add(steps_line("cloth", page, attempt.steps)) }
-    if not attempt.waiting.is_empty() { text.add(steps_line("redo", page, attempt.steps_ahead())) }
+    if not attempt.steps().is_empty() { text.add(steps_line("cloth", page, attempt.steps())) }
+    if not attempt.waiting().is_empty() { text.add(steps_line("redo", page, attempt.waiting())) }
   }
 
   text

@@ -23,7 +23,7 @@ pub type Session {
   claim every attempt in @attempts { attempt.could_be_played() }
 
 pub fn Session.new(palette: ColorSupport = :plain) -> Session {
-  claim every attempt in result.attempts { attempt.history().is_empty() and attempt.best is none }
+  claim every attempt in result.attempts { history(attempt).is_empty() and attempt.best is none }
 
   Session { attempts: book.pages.map(page => Attempt(page.pattern)), palette }
 }
@@ -64,8 +64,8 @@ pub fn Session.answer(edit self, line: Str) -> Text? {
   claim if @page != old @page { @attempts == old @attempts }
 
   // A line does just this to the open pattern's steps, and they decide its cloth.
-  claim @attempts[old @page].steps == steps_after(old @attempt(), typed)
-  claim @attempts[old @page].history() == history_after(old @attempt(), typed)
+  claim @attempts[old @page].steps() == steps_after(old @attempt(), typed)
+  claim history(@attempts[old @page]) == history_after(old @attempt(), typed)
 
   // No line loses a best finish, or makes it worse.
   claim every at, attempt in old @attempts {
@@ -116,30 +116,32 @@ pub fn Session.answer(edit self, line: Str) -> Text? {
 // Only undo and restart take work away, and only redo or a new step adds any.
 spec fn steps_after(attempt: Attempt, typed: [Str]) -> [Step] {
   if typed is ["restart"] { return [] }
-  if typed is ["undo"] { return attempt.steps[..max(attempt.steps.size - 1, 0)] }
+  if typed is ["undo"] { return attempt.steps()[..max(attempt.steps().size - 1, 0)] }
   if typed is ["undo", number]
       and number.parse_digits(10) is some(count)
-      and count <= attempt.steps.size {
-    return attempt.steps[..attempt.steps.size - count]
+      and count <= attempt.steps().size {
+    return attempt.steps()[..attempt.steps().size - count]
   }
 
-  if typed is ["redo"] and attempt.waiting.size >= 1 {
-    return attempt.history()[..attempt.steps.size + 1]
+  if typed is ["redo"] and attempt.waiting().size >= 1 {
+    return attempt.steps() + attempt.waiting()[..1]
   }
 
   if typed is ["redo", number]
       and number.parse_digits(10) is some(count)
-      and count <= attempt.waiting.size {
-    return attempt.history()[..attempt.steps.size + count]
+      and count <= attempt.waiting().size {
+    return attempt.steps() + attempt.waiting()[..count]
   }
 
-  if new_step(attempt, typed) is some(step) { attempt.steps + [step] } else { attempt.steps }
+  if new_step(attempt, typed) is some(step) { attempt.steps() + [step] } else { attempt.steps() }
 }
 
 // Only a new step forgets what's waiting. Any other line loses no step, and keeps them in order.
 spec fn history_after(attempt: Attempt, typed: [Str]) -> [Step] {
-  if new_step(attempt, typed) is some(step) { attempt.steps + [step] } else { attempt.history() }
+  if new_step(attempt, typed) is some(step) { attempt.steps() + [step] } else { history(attempt) }
 }
+
+spec fn history(attempt: Attempt) -> [Step] { attempt.steps() + attempt.waiting() }
 
 spec fn new_step(attempt: Attempt, typed: [Str]) -> Step? {
   if notation.parse_step(typed) returns step
@@ -171,7 +173,7 @@ fn Session.take_step(edit self, words: [Str]) -> Text {
   // Any other step that's allowed is taken, once.
   claim if notation.parse_step(words) returns step {
     if allows(before.pattern.tools, before.pattern.blank, step) and not before.cloth.is_finished() {
-      succeeds and @attempt().steps == before.steps + [step] and @attempt().waiting.is_empty()
+      succeeds and @attempt().steps() == before.steps() + [step] and @attempt().waiting().is_empty()
     }
   }
 
@@ -179,7 +181,7 @@ fn Session.take_step(edit self, words: [Str]) -> Text {
   if @attempt().cloth.is_finished() { return already_finished }
 
   @attempt().take_step(step)
-  @report("Step {@attempt().steps.size}: {notation.step_text(step)}")
+  @report("Step {@attempt().steps().size}: {notation.step_text(step)}")
 }
 
 fn Session.hint(self) -> Text {
@@ -191,19 +193,19 @@ fn Session.hint(self) -> Text {
 }
 
 fn Session.undo(edit self, count: Size) -> Text {
-  undone = @attempt().undo(count) else return view.too_few_steps(@attempt().steps.size)
+  undone = @attempt().undo(count) else return view.too_few_steps(@attempt().steps().size)
   [step] = undone else return @report("Took back {count} steps.")
   @report("Took back: {notation.step_text(step)}")
 }
 
 fn Session.redo(edit self, count: Size) -> Text {
-  redone = @attempt().redo(count) else return view.too_few_waiting(@attempt().waiting.size)
+  redone = @attempt().redo(count) else return view.too_few_waiting(@attempt().waiting().size)
   [step] = redone else return @report("Put back {count} steps.")
   @report("Put back: {notation.step_text(step)}")
 }
 
 fn Session.restart(edit self) -> Text {
-  _ = @attempt().undo(@attempt().steps.size)
+  _ = @attempt().undo(@attempt().steps().size)
   @report("Here's a fresh cloth.")
 }
 

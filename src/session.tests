@@ -542,7 +542,7 @@ test "undo with a number leaves what that many single undos would" (moves: List<
   for move in moves { pair.play(move.line(pair.game.puzzle())) }
 
   var one_by_one = copy pair.session
-  for count in 1..=pair.session.attempt().steps.size {
+  for count in 1..=pair.session.attempt().steps().size {
     var at_once = copy pair.session
     _ = at_once.play("undo {count}")
     _ = one_by_one.play("undo")
@@ -559,14 +559,14 @@ test "redo with a number reverses that undo, and leaves what single redos would"
   for move in moves { pair.play(move.line(pair.game.puzzle())) }
 
   var session = copy pair.session
-  for count in 1..=session.attempt().steps.size {
+  for count in 1..=session.attempt().steps().size {
     _ = session.play("undo {count}, redo {count}")
     expect session == pair.session
   }
 
   pair.play("restart")
   var one_by_one = copy pair.session
-  for count in 1..=pair.session.attempt().waiting.size {
+  for count in 1..=pair.session.attempt().waiting().size {
     var at_once = copy pair.session
     _ = at_once.play("redo {count}")
     _ = one_by_one.play("redo")

@@ -65,7 +65,7 @@ pub fn progress(attempt: Attempt, palette: ColorSupport) -> Text {
 
 fn verdict(attempt: Attempt) -> Text {
   cloth = attempt.cloth
-  steps = attempt.steps.size
+  steps = attempt.steps().size
   par = attempt.pattern.par()
   if cloth.is_finished() {
     praise = if steps <= par { "It can't be done in fewer!" } else { "It can be done in {par}." }
@@ -141,7 +141,7 @@ pub fn too_few_waiting(waiting: Size) -> Text {
 fn dye_names(tools: Tools) -> Text { tools.dyes.map(dye => dye.name).join(", ") }
 
 pub fn steps_taken(attempt: Attempt) -> Text {
-  if attempt.steps.is_empty() { "No steps yet.\n" } else { numbered(attempt.steps) }
+  if attempt.steps().is_empty() { "No steps yet.\n" } else { numbered(attempt.steps()) }
 }
 
 pub fn best_finish(attempt: Attempt) -> Text {
@@ -168,7 +168,7 @@ pub fn contents(attempts: [Attempt], open_page: Size) -> Text {
 }
 
 fn standing(attempt: Attempt) -> Text {
-  is_under_way = not attempt.steps.is_empty() and not attempt.cloth.is_finished()
+  is_under_way = not attempt.steps().is_empty() and not attempt.cloth.is_finished()
   best = attempt.best else return if is_under_way { "begun" } else { "" }
   if is_under_way { "finished in {best.size}, begun again" } else { "finished in {best.size}" }
 }

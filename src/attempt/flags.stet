@@ -11,7 +11,7 @@ pub fn Attempt.ruined_squares(self) -> List<Square> {
     if @is_ruined(square) { result.has(square) }
   }
 
-  claim result.is_empty() == not ruins(@pattern, @steps)
+  claim result.is_empty() == not ruins(@pattern, @steps())
 
   @cloth.squares.filter(square => @is_ruined(square))
 }
@@ -19,24 +19,24 @@ pub fn Attempt.ruined_squares(self) -> List<Square> {
 // Counts the steps that have to be taken back before no square is ruined.
 pub fn Attempt.steps_since_ruin(self) -> Size {
   // Undoing that many is possible and is enough, and undoing any fewer isn't.
-  claim result <= @steps.size
-  claim not ruins(@pattern, @steps[..@steps.size - result])
-  claim every fewer in 0..result { ruins(@pattern, @steps[..@steps.size - fewer]) }
+  claim result <= @steps().size
+  claim not ruins(@pattern, @steps()[..@steps().size - result])
+  claim every fewer in 0..result { ruins(@pattern, @steps()[..@steps().size - fewer]) }
 
   proof blank_cloth_is_not_ruined(@pattern)
   var cloth = @pattern.blank
-  for at, step in @steps {
+  for at, step in @steps() {
     invariant cloth.squares.size == @pattern.blank.squares.size
     invariant every index, square in @pattern.blank.squares {
-      cloth.squares[index] == square_after_all(square, @steps[..at])
+      cloth.squares[index] == square_after_all(square, @steps()[..at])
     }
 
-    invariant not ruins(@pattern, @steps[..at])
+    invariant not ruins(@pattern, @steps()[..at])
 
     cloth = cloth.after(step)
     if cloth.squares.any(square => @is_ruined(square)) {
-      proof ruin_is_permanent(@pattern, @steps, at + 1)
-      return @steps.size - at
+      proof ruin_is_permanent(@pattern, @steps(), at + 1)
+      return @steps().size - at
     }
   }
 
