@@ -4,35 +4,32 @@ part of attempt
 // Why saved steps couldn't have come from playing. Steps are numbered from 1.
 pub type Unplayable = refused(Size, Refusal) | after_the_finish(Size) | unfinished
 
-// Plays the steps on a fresh cloth, as a player would have had to.
-fn replay(take pattern: Pattern, steps: [Step]) -> Attempt {
-  claim succeeds == is_playable(old pattern, steps)
+// Plays the steps on from this start, as a player would have had to.
+fn replay(take start: Attempt, steps: [Step]) -> Attempt {
+  spec was = (old start)
+
+  claim if was.could_be_played() { succeeds == is_playable(was.pattern, was.steps() + steps) }
   claim if succeeds {
-    result.pattern == old pattern and result.steps() == steps and result.could_be_played()
+    result.pattern == was.pattern and result.steps() == was.steps() + steps
   }
 
-  claim if succeeds {
-    result.best == finish_by(old pattern, steps) and result.waiting().is_empty()
+  claim if succeeds and was.waiting().is_empty() { result.waiting().is_empty() }
+  claim if succeeds and was.could_be_played() {
+    result.could_be_played() and result.best == best_after(was, result)
   }
 
-  var attempt = Attempt(pattern)
+  var attempt = start
   for at, step in steps {
-    invariant attempt.pattern == old pattern and attempt.steps() == steps[..at]
-    invariant attempt.could_be_played() and attempt.best == finish_by(old pattern, steps[..at])
+    invariant attempt.pattern == was.pattern and attempt.steps() == was.steps() + steps[..at]
+    invariant if was.could_be_played() {
+      attempt.could_be_played() and attempt.best == best_after(was, attempt)
+    }
 
-    attempt.replay_step(at + 1, step)
+    if attempt.cloth.is_finished() { fail Unplayable.after_the_finish(at + 1) }
+    attempt.take_step(step) catch refusal { fail Unplayable.refused(at + 1, refusal) }
   }
 
   attempt
-}
-
-fn Attempt.replay_step(edit self, number: Size, step: Step) {
-  if @cloth.is_finished() { fail Unplayable.after_the_finish(number) }
-  @take_step(step) catch refusal { fail Unplayable.refused(number, refusal) }
-}
-
-spec fn finish_by(pattern: Pattern, steps: [Step]) -> [Step]? {
-  if not steps.is_empty() and finishes(pattern.blank, steps) { steps } else { none }
 }
 
 // Puts saved steps on the cloth, with none waiting. If they finish it, that's the latest finish.
@@ -41,7 +38,7 @@ pub fn Attempt.restore_cloth(edit self, steps: [Step]) {
   claim @pattern == old @pattern and if succeeds { @steps() == steps }
   claim if (old self).could_be_played() { @could_be_played() }
 
-  played = replay(@pattern, steps)
+  played = replay(Attempt(@pattern), steps)
   self = Attempt { ..played, best: shorter(@best, played.best) }
 }
 
@@ -51,7 +48,7 @@ pub fn Attempt.restore_best(edit self, steps: [Step]) {
   claim @pattern == old @pattern and @steps() == old @steps()
   claim if (old self).could_be_played() { @could_be_played() }
 
-  played = replay(@pattern, steps)
+  played = replay(Attempt(@pattern), steps)
   if not played.cloth.is_finished() { fail Unplayable.unfinished }
   @best = shorter(played.best, @best)
 }
@@ -65,14 +62,7 @@ pub fn Attempt.restore_waiting(edit self, steps: [Step]) {
   claim @pattern == old @pattern and @steps() == old @steps() and @best == old @best
   claim if succeeds { @history == @steps() + steps }
 
-  var trial = copy self
-  for at, step in steps {
-    invariant trial.pattern == @pattern and trial.steps() == @steps() + steps[..at]
-    invariant if @could_be_played() { trial.could_be_played() }
-
-    trial.replay_step(at + 1, step)
-  }
-
+  _ = replay(self, steps)
   @history.truncate(@taken)
   @history.extend(steps)
 }
