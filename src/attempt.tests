@@ -1,13 +1,6 @@
 import ./book
+import ./helpers { attempt_after, typed_step }
 import ./notation
-
-fn step(line: Str) -> Step { notation.parse_step(line.words().list()) }
-
-fn jasmine_after(lines: [Str]) -> Attempt {
-  var attempt = Attempt(book.pages[0].pattern)
-  for line in lines { attempt.take_step(step(line)) }
-  attempt
-}
 
 test "every pattern's recipe is accepted, ruins nothing and finishes on its last step" {
   pattern = book.pages[each(0..book.pages.size)].pattern
@@ -22,15 +15,15 @@ test "every pattern's recipe is accepted, ruins nothing and finishes on its last
 }
 
 test "a step needs the given tools and a square on the cloth" {
-  var attempt = jasmine_after([])
-  expect attempt.take_step(step("ring c3")) fails :no_such_stamp(:ring)
-  expect attempt.take_step(step("dip red")) fails :no_such_dye(:red)
-  expect attempt.take_step(step(each("cross f1", "cross a6"))) fails :off_the_cloth(_)
+  var attempt = attempt_after(0, "")
+  expect attempt.take_step(typed_step("ring c3")) fails :no_such_stamp(:ring)
+  expect attempt.take_step(typed_step("dip red")) fails :no_such_dye(:red)
+  expect attempt.take_step(typed_step(each("cross f1", "cross a6"))) fails :off_the_cloth(_)
   expect attempt.steps().is_empty()
 }
 
 test "a misplaced stamp ruins nothing until the bath, and undo takes the bath back" {
-  var attempt = jasmine_after(["cross c2"])
+  var attempt = attempt_after(0, "cross c2")
   before = attempt.cloth
   expect attempt.ruined_squares().is_empty()
 
@@ -43,6 +36,6 @@ test "a misplaced stamp ruins nothing until the bath, and undo takes the bath ba
 }
 
 test "there's nothing to undo at the start" {
-  var attempt = jasmine_after([])
+  var attempt = attempt_after(0, "")
   expect attempt.undo(1) is none
 }

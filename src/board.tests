@@ -1,15 +1,10 @@
 import ./book
+import ./helpers { attempt_after }
 import ./screen
 import ./stamps { Spot }
 
-fn attempt_at(page: Int, lines: [Str]) -> Attempt {
-  var attempt = Attempt(book.pages[page].pattern)
-  for line in lines { attempt.take_step(notation.parse_step(line.words().list())) }
-  attempt
-}
-
 test "the board marks wax, ruin, both, and each stamp's middle" {
-  expect draw(attempt_at(1, ["star c3", "red", "bud b2"]), :plain).lines() == [
+  expect draw(attempt_after(1, "star c3, red, bud b2"), :plain).lines() == [
     "   Target              Your cloth       star    bud",
     "   a  b  c  d  e       a  b  c  d  e",
     "1  O  O  O  O  O    1  R [R] R  R  R    #   #     #",
@@ -41,7 +36,7 @@ fn drawing_of(board: Str, name: Str) -> List<Mark> {
 }
 
 test "every stamp's wax lands as it's drawn, with its marked middle on the square that's named" {
-  blank = attempt_at(each(0..book.pages.size), [])
+  blank = attempt_after(each(0..book.pages.size), "")
   for stamp in blank.pattern.tools.stamps {
     marks = drawing_of(draw(blank, :plain), stamp.name)
     [middle] = marks.filter(mark => mark.symbol != '#') else panic("there isn't just one middle")
@@ -61,7 +56,9 @@ test "every stamp's wax lands as it's drawn, with its marked middle on the squar
 expect Stamp.all.all(stamp => book.pages.any(page => page.pattern.tools.stamps.has(stamp)))
 
 test "every board fits in 80 columns" {
-  expect draw(attempt_at(each(0..book.pages.size), []), :plain).lines().all(line => line.size <= 80)
+  expect draw(attempt_after(each(0..book.pages.size), ""), :plain)
+    .lines()
+    .all(line => line.size <= 80)
 }
 
 // Removes each escape sequence, and the spaces that one kept at the end of a line.
@@ -74,7 +71,7 @@ fn without_styles(text: Str) -> List<Text> {
 }
 
 test "colors change no letter and move nothing" {
-  attempt = attempt_at(5, ["bud d4", "yellow", "red", "gem d4"])
+  attempt = attempt_after(5, "bud d4, yellow, red, gem d4")
   colored = draw(attempt, each(:ansi16, :ansi256, :true_color))
   expect colored != draw(attempt, :plain)
   expect without_styles(colored) == without_styles(draw(attempt, :plain))

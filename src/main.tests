@@ -8,6 +8,7 @@ import server/scenarios {
 }
 import sim
 import tasks
+import ./helpers { game_after }
 import ./save_format
 import ./screen
 
@@ -85,9 +86,7 @@ fn run_saved(lines: Str) -> CommandResult {
 
 // What a game that never stopped would print for the later lines, after its greeting at that point.
 fn unbroken(earlier: Str, later: Str) -> CommandResult {
-  var session = Session()
-  for line in earlier.split(',') { _ = session.answer(line) }
-
+  var session = game_after(earlier)
   var stdout = "{session.greeting()}\n"
   for line in later.split(',') { stdout.add("{session.answer(line) else break}\n") }
   CommandResult { stdout }
@@ -99,8 +98,8 @@ fn refused(message: Str) -> CommandResult {
 
 test "a game goes on from its save as if it had never stopped" with scenarios {
   scenarios.run(main, autostart: false, () => {
-    first = "boil, cross c3, blue, boil, restart, cross c2, play 2, bud c3, yellow, quit"
-    expect run_saved(first) == unbroken("", first)
+    first = "boil, cross c3, blue, boil, restart, cross c2, play 2, bud c3, yellow"
+    expect run_saved("{first}, quit") == unbroken("", first)
     expect read_file("game.txt") == """
       wax-before-dye 1
       open 2

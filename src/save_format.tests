@@ -1,9 +1,4 @@
-// Plays the lines, which have commas between them.
-fn game_after(lines: Str) -> Session {
-  var game = Session()
-  for line in lines.split(',') { _ = game.answer(line) }
-  game
-}
+import ./helpers { game_after, play }
 
 // Reads these lines, under a good first line.
 fn decode_lines(lines: [Str]) -> Session { decode("wax-before-dye 1\n{lines.join("\n")}") }
@@ -148,11 +143,11 @@ test "saved bests count toward the closing line" {
   }
 
   var game = decode(lines.join("\n"))
-  expect (game.answer("next") else "").starts_with("Pattern 1 of 12")
-  for line in ["blue", "boil", "restart"] { _ = game.answer(line) }
-  expect game.answer("next") == "You've made all 12 patterns, 10 of them at par. Well done!\n"
-  for line in ["cross c3", "blue", "boil"] { _ = game.answer(line) }
-  expect game.answer("next") == "You've made all 12 patterns, 11 of them at par. Well done!\n"
+  expect play(edit game, "next").starts_with("Pattern 1 of 12")
+  expect play(edit game, "blue, boil, restart, next")
+    == "You've made all 12 patterns, 10 of them at par. Well done!\n"
+  expect play(edit game, "cross c3, blue, boil, next")
+    == "You've made all 12 patterns, 11 of them at par. Well done!\n"
 }
 
 test "the first line has to name the format" {

@@ -1,20 +1,9 @@
 import sim
 import ./dyes { Dye }
+import ./helpers { game_after, last_answer, play }
 import ./model
 import ./save_format
 import ./stamps { Stamp }
-
-// Plays the lines, which have commas between them, and returns the answer to the last.
-fn Session.play(edit self, lines: Str) -> Text {
-  var last = ""
-  for line in lines.split(',') { last = @answer(line) else panic("the game ended") }
-  last
-}
-
-fn last_answer(lines: Str) -> Text {
-  var session = Session()
-  session.play(lines)
-}
 
 test "a step prints the cloth, and says why squares are ruined" {
   expect last_answer("stamp cross c2, dip blue").lines() == [
@@ -98,11 +87,10 @@ test "undo 1 is the same as undo" {
 }
 
 test "undo only takes one word of digits, worth 1 or more" {
-  var session = Session()
-  _ = session.play(each("look", "boil, cross c3", "cross c3, blue, boil"))
+  var session = game_after(each("look", "boil, cross c3", "cross c3, blue, boil"))
   before = copy session
   number = each("0", "00", "-1", "+1", "all", "1 2", "1.0", "1x", "٢", "9".repeat(30) + "x")
-  expect session.play("undo {number}") == "Name a number of steps, as in: undo 2\n"
+  expect play(edit session, "undo {number}") == "Name a number of steps, as in: undo 2\n"
   expect session == before
 }
 
@@ -114,11 +102,10 @@ test "undo takes back nothing if there aren't that many steps" {
     ("cross c3, blue, boil", 3, "You've only taken 3 steps.\n"),
   )
 
-  var session = Session()
-  _ = session.play(lines)
+  var session = game_after(lines)
   before = copy session
   number = each("{taken + 1}", "{Int.max_value()}", "18446744073709551617", "9".repeat(23))
-  expect session.play("undo {number}") == answer
+  expect play(edit session, "undo {number}") == answer
   expect session == before
 }
 
@@ -126,34 +113,33 @@ const none_waiting = "There's no step to put back.\n"
 
 test "redo puts back one step, and prints the board as that step did" {
   var session = Session()
-  expect session.play("cross c3, blue, undo 2, redo")
+  expect play(edit session, "cross c3, blue, undo 2, redo")
     == last_answer("cross c3").replace("Step 1:", "Put back:")
-  expect session.play("redo {each("", "1", "01", "0".repeat(30) + "1")}")
+  expect play(edit session, "redo {each("", "1", "01", "0".repeat(30) + "1")}")
     == last_answer("cross c3, blue").replace("Step 2:", "Put back:")
-  expect session.play("redo") == none_waiting
-  expect session.play("boil") == last_answer("cross c3, blue, boil")
+  expect play(edit session, "redo") == none_waiting
+  expect play(edit session, "boil") == last_answer("cross c3, blue, boil")
 }
 
 test "what undo and restart take off adds up, and goes back in order as far as the finish" {
   steps = "play 2, bud c3, yellow, star c3, red"
   var session = Session()
-  expect session.play("{steps}, boil, undo 2, restart, restart, redo 6")
+  expect play(edit session, "{steps}, boil, undo 2, restart, restart, redo 6")
     == "You can only put back 5 steps.\n"
-  expect session.play("redo 4")
+  expect play(edit session, "redo 4")
     == last_answer(steps).replace("Step 4: dip red", "Put back 4 steps.")
-  expect session.play("steps") == last_answer("{steps}, steps")
-  expect session.play("redo 2") == "You can only put back 1 step.\n"
-  expect session.play("redo") == last_answer("{steps}, boil").replace("Step 5:", "Put back:")
-  expect session.play("redo") == none_waiting
-  expect session.play("best") == last_answer("{steps}, boil, best")
+  expect play(edit session, "steps") == last_answer("{steps}, steps")
+  expect play(edit session, "redo 2") == "You can only put back 1 step.\n"
+  expect play(edit session, "redo") == last_answer("{steps}, boil").replace("Step 5:", "Put back:")
+  expect play(edit session, "redo") == none_waiting
+  expect play(edit session, "best") == last_answer("{steps}, boil, best")
 }
 
 test "redo only takes the numbers that undo does, whatever is waiting" {
-  var session = Session()
-  _ = session.play(each("look", "cross c3, blue, undo 2", "cross c3, blue, boil"))
+  var session = game_after(each("look", "cross c3, blue, undo 2", "cross c3, blue, boil"))
   before = copy session
   number = each("0", "00", "-1", "+1", "all", "1 2", "1.0", "1x", "٢", "9".repeat(30) + "x")
-  expect session.play("redo {number}") == "Name a number of steps, as in: redo 2\n"
+  expect play(edit session, "redo {number}") == "Name a number of steps, as in: redo 2\n"
   expect session == before
   expect last_answer("cross c3, blue, undo 2,   REDO  2 ").starts_with("Put back 2 steps.\n")
 }
@@ -167,39 +153,37 @@ test "redo puts back nothing if there aren't that many steps waiting" {
     ("{"boil, ".repeat(1000)} restart", 1000, "You can only put back 1000 steps.\n"),
   )
 
-  var session = Session()
-  _ = session.play(lines)
+  var session = game_after(lines)
   before = copy session
   number = each("{waiting + 1}", "{Int.max_value()}", "18446744073709551617", "9".repeat(23))
-  expect session.play("redo {number}") == answer
+  expect play(edit session, "redo {number}") == answer
   expect session == before
 }
 
 test "a new step forgets the waiting steps, even if it's the one that was next" {
   var session = Session()
-  expect session.play("cross c3, blue, boil, undo 3, cross c3, redo") == none_waiting
-  expect session.play("steps") == "Step 1: stamp cross c3\n"
-  expect session.play("undo, redo 2") == "You can only put back 1 step.\n"
-  expect session.play("redo").starts_with("Put back: stamp cross c3\n")
+  expect play(edit session, "cross c3, blue, boil, undo 3, cross c3, redo") == none_waiting
+  expect play(edit session, "steps") == "Step 1: stamp cross c3\n"
+  expect play(edit session, "undo, redo 2") == "You can only put back 1 step.\n"
+  expect play(edit session, "redo").starts_with("Put back: stamp cross c3\n")
 }
 
 test "no other line forgets them" {
-  var session = Session()
-  _ = session.play("cross c2, blue, undo 2, dip red, cross z9, stamp, rinse, undo, restart")
-  _ = session.play("steps, best, hint, look, chart, patterns, help, , next, boil, play 1")
-  expect session.play("redo 2")
+  var session = game_after("cross c2, blue, undo 2, dip red, cross z9, stamp, rinse, undo, restart")
+  _ = play(edit session, "steps, best, hint, look, chart, patterns, help, , next, boil, play 1")
+  expect play(edit session, "redo 2")
     == last_answer("cross c2, blue").replace("Step 2: dip blue", "Put back 2 steps.")
-  expect session.play("hint") == last_answer("cross c2, blue, hint")
+  expect play(edit session, "hint") == last_answer("cross c2, blue, hint")
 }
 
 test "each pattern has its own waiting steps" {
   var session = Session()
-  expect session.play("cross c3, blue, undo, play 2, redo") == none_waiting
-  expect session.play("bud c3, yellow, restart, play 1, patterns").lines()[..2]
+  expect play(edit session, "cross c3, blue, undo, play 2, redo") == none_waiting
+  expect play(edit session, "bud c3, yellow, restart, play 1, patterns").lines()[..2]
     == ["> 1  Jasmine       par 3   begun", "  2  Marigold      par 5"]
-  expect session.play("redo 2") == "You can only put back 1 step.\n"
-  expect session.play("redo").starts_with("Put back: dip blue\n")
-  expect session.play("boil, next, redo 2")
+  expect play(edit session, "redo 2") == "You can only put back 1 step.\n"
+  expect play(edit session, "redo").starts_with("Put back: dip blue\n")
+  expect play(edit session, "boil, next, redo 2")
     == last_answer("play 2, bud c3, yellow").replace("Step 2: dip yellow", "Put back 2 steps.")
 }
 
@@ -258,14 +242,13 @@ fn expect_taken(page: Size, step: Step) {
 
 test "outside the help, the game only names steps that the open pattern takes" {
   page = each(0..book.pages.size)
-  var session = Session()
-  _ = session.play("play {page + 1}")
+  var session = game_after("play {page + 1}")
   commands = "stamp dip boil undo redo restart hint look chart patterns rinse".words().list()
   tools = Stamp.all.map(stamp => stamp.name) + Dye.all.map(dye => dye.name)
   var named = Set<Step>()
   for first in commands + tools {
     for rest in ["", "c3", "z9", "leaf c3", "red blue", "cross", "cross 3c"] {
-      named.extend(steps_named_in(session.play("restart, {first} {rest}")))
+      named.extend(steps_named_in(play(edit session, "restart, {first} {rest}")))
     }
   }
 
@@ -323,26 +306,24 @@ test "the list of patterns says how far each is" {
   ]
 }
 
-fn Session.first_listed(edit self) -> Text { @play("patterns").lines()[0] }
+fn Session.first_listed(edit self) -> Text { play(edit self, "patterns").lines()[0] }
 
 test "a finish outlasts restart, and a shorter one replaces it" {
-  var session = Session()
-  _ = session.play("boil, cross c3, blue, boil, restart")
+  var session = game_after("boil, cross c3, blue, boil, restart")
   expect session.first_listed() == "> 1  Jasmine       par 3   finished in 4"
-  expect session.play("look") == last_answer("look")
-  expect session.play("hint") == last_answer("hint")
+  expect play(edit session, "look") == last_answer("look")
+  expect play(edit session, "hint") == last_answer("hint")
 
-  expect session.play("cross c3") == last_answer("cross c3")
+  expect play(edit session, "cross c3") == last_answer("cross c3")
   expect session.first_listed() == "> 1  Jasmine       par 3   finished in 4, begun again"
-  _ = session.play("blue, boil")
+  _ = play(edit session, "blue, boil")
   expect session.first_listed() == "> 1  Jasmine       par 3   finished in 3"
 }
 
 test "a finish outlasts undo, and a longer one doesn't replace it" {
-  var session = Session()
-  _ = session.play("cross c3, blue, boil, undo 2")
+  var session = game_after("cross c3, blue, boil, undo 2")
   expect session.first_listed() == "> 1  Jasmine       par 3   finished in 3, begun again"
-  expect session.play("cross c3, blue, boil")
+  expect play(edit session, "cross c3, blue, boil")
     .ends_with("Finished in 4 steps. It can be done in 3.\nType next for Marigold.\n")
   expect session.first_listed() == "> 1  Jasmine       par 3   finished in 3"
 }
@@ -356,8 +337,8 @@ test "steps lists the open cloth's steps, spelled in full" {
 
 test "best lists the open pattern's shortest finish, and on a tie the earlier" {
   var session = Session()
-  expect session.play("best") == "You haven't finished this pattern yet.\n"
-  expect session.play("cross c3, blue, blue, boil, restart, boil, cross c3, blue, boil, best")
+  expect play(edit session, "best") == "You haven't finished this pattern yet.\n"
+  expect play(edit session, "cross c3, blue, blue, boil, restart, boil, cross c3, blue, boil, best")
     == """
       Your best is 4 steps (par 3):
       Step 1: stamp cross c3
@@ -366,29 +347,27 @@ test "best lists the open pattern's shortest finish, and on a tie the earlier" {
       Step 4: boil
 
       """
-  expect session.play("steps")
+  expect play(edit session, "steps")
     == "Step 1: boil\nStep 2: stamp cross c3\nStep 3: dip blue\nStep 4: boil\n"
-  expect session.play("restart, cross c3, blue, boil, undo 2, best")
+  expect play(edit session, "restart, cross c3, blue, boil, undo 2, best")
     == "Your best is 3 steps (par 3):\nStep 1: stamp cross c3\nStep 2: dip blue\nStep 3: boil\n"
-  expect session.play("play 2, best") == "You haven't finished this pattern yet.\n"
+  expect play(edit session, "play 2, best") == "You haven't finished this pattern yet.\n"
 }
 
 test "steps and best are free, and take no word after them" {
-  var session = Session()
-  _ = session.play(each("cross c2", "cross c3, blue, boil"))
+  var session = game_after(each("cross c2", "cross c3, blue, boil"))
   before = copy session
-  _ = session.play("steps, best")
-  expect session.play(each("steps 2", "best 1"))
+  _ = play(edit session, "steps, best")
+  expect play(edit session, each("steps 2", "best 1"))
     == "I don't know that command. Type help for the list.\n"
   expect session == before
 }
 
 test "next passes over a pattern that was ever finished" {
-  var session = Session()
-  _ = session.play("play 2, bud c3, yellow, star c3, red, boil, restart")
-  expect session.play("play 1, cross c3, blue, boil").ends_with("Type next for Amethyst.\n")
-  expect session.play("undo, play 12, next").starts_with("Pattern 3 of 12")
-  expect session.play("patterns").lines()[..3] == [
+  var session = game_after("play 2, bud c3, yellow, star c3, red, boil, restart")
+  expect play(edit session, "play 1, cross c3, blue, boil").ends_with("Type next for Amethyst.\n")
+  expect play(edit session, "undo, play 12, next").starts_with("Pattern 3 of 12")
+  expect play(edit session, "patterns").lines()[..3] == [
     "  1  Jasmine       par 3   finished in 3, begun again",
     "  2  Marigold      par 5   finished in 5",
     "> 3  Amethyst      par 8",
@@ -396,25 +375,24 @@ test "next passes over a pattern that was ever finished" {
 }
 
 test "the closing line goes by the best finishes, whatever is on the cloths" {
-  var session = Session()
-  _ = session.play("boil")
+  var session = game_after("boil")
   for page in book.pages {
-    for step in page.pattern.recipe { _ = session.play(notation.step_text(step)) }
-    _ = session.play("restart, next")
+    for step in page.pattern.recipe { _ = play(edit session, notation.step_text(step)) }
+    _ = play(edit session, "restart, next")
   }
 
   closing = "You've made all 12 patterns, 11 of them at par. Well done!\n"
-  expect session.play("next") == closing
-  expect session.play("play 2, boil, bud c3, yellow, star c3, red, boil").ends_with(closing)
-  expect session.play("play 1, cross c3, blue, boil").ends_with(closing.replace("11", "12"))
+  expect play(edit session, "next") == closing
+  expect play(edit session, "play 2, boil, bud c3, yellow, star c3, red, boil").ends_with(closing)
+  expect play(edit session, "play 1, cross c3, blue, boil").ends_with(closing.replace("11", "12"))
 }
 
 test "the whole book can be played through, within 80 columns" {
   var session = Session()
-  var printed = session.greeting() + session.play("help") + session.play("boil")
+  var printed = session.greeting() + play(edit session, "help") + play(edit session, "boil")
   for page in book.pages {
-    for step in page.pattern.recipe { printed += session.play(notation.step_text(step)) }
-    printed += session.play("next")
+    for step in page.pattern.recipe { printed += play(edit session, notation.step_text(step)) }
+    printed += play(edit session, "next")
   }
 
   expect printed.count("Finished in") == 12 and not printed.contains("Ruined")
@@ -439,19 +417,19 @@ test "a hint for a ruined cloth says how far to go back" {
 
 test "a hint's count has no comma, so undo takes it" {
   var session = Session()
-  expect session.play("cross c2, blue, {"boil, ".repeat(999)} hint")
+  expect play(edit session, "cross c2, blue, {"boil, ".repeat(999)} hint")
     == "Dye doesn't come out. Undo 1000 steps to save this cloth, or restart.\n"
-  expect session.play("undo 1000, look") == last_answer("cross c2, look")
+  expect play(edit session, "undo 1000, look") == last_answer("cross c2, look")
 }
 
 test "typing each hint makes every pattern at par" {
   page = each(0..book.pages.size)
-  var session = Session(), last = session.play("play {page + 1}")
+  var session = Session(), last = play(edit session, "play {page + 1}")
   par = book.pages[page].pattern.par()
   for taken in 0..par {
-    (count, step) = session.play("hint").cut_text("Try: ")
+    (count, step) = play(edit session, "hint").cut_text("Try: ")
     expect count.starts_with("It can be finished in {par - taken} more step")
-    last = session.play(step else panic("there was no hint"))
+    last = play(edit session, step else panic("there was no hint"))
   }
 
   expect last.contains("It can't be done in fewer!")
@@ -492,7 +470,9 @@ fn Pair.new() -> Pair {
   Pair { session: Session(), game: model.Game(book.pages.map(puzzle_on)) }
 }
 
-fn Pair.play(edit self, line: Str) { expect comparable(@session.play(line)) == @game.answer(line) }
+fn Pair.play(edit self, line: Str) {
+  expect comparable(play(edit @session, line)) == @game.answer(line)
+}
 
 fn Pair.follow_recipe(edit self, steps_left: Size) {
   recipe = book.pages[@session.page].pattern.recipe
@@ -544,8 +524,8 @@ test "undo with a number leaves what that many single undos would" (moves: List<
   var one_by_one = copy pair.session
   for count in 1..=pair.session.attempt().steps().size {
     var at_once = copy pair.session
-    _ = at_once.play("undo {count}")
-    _ = one_by_one.play("undo")
+    _ = play(edit at_once, "undo {count}")
+    _ = play(edit one_by_one, "undo")
     expect at_once == one_by_one
   }
 }
@@ -560,7 +540,7 @@ test "redo with a number reverses that undo, and leaves what single redos would"
 
   var session = copy pair.session
   for count in 1..=session.attempt().steps().size {
-    _ = session.play("undo {count}, redo {count}")
+    _ = play(edit session, "undo {count}, redo {count}")
     expect session == pair.session
   }
 
@@ -568,8 +548,8 @@ test "redo with a number reverses that undo, and leaves what single redos would"
   var one_by_one = copy pair.session
   for count in 1..=pair.session.attempt().waiting().size {
     var at_once = copy pair.session
-    _ = at_once.play("redo {count}")
-    _ = one_by_one.play("redo")
+    _ = play(edit at_once, "redo {count}")
+    _ = play(edit one_by_one, "redo")
     expect at_once == one_by_one
   }
 }
@@ -726,7 +706,7 @@ test "a redo line is read just when its steps could be typed next, and redo then
   var played = Pair(), resumed = save_format.decode(text)
   played.play("play {page + 1}")
   for step in steps { played.play(step) }
-  _ = resumed.play("redo {steps.size - taken}")
+  _ = play(edit resumed, "redo {steps.size - taken}")
   expect resumed == played.session
 }
 

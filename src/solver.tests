@@ -1,7 +1,7 @@
 import random
 import ./book
 import ./cloth { Cloth }
-import ./notation
+import ./helpers { typed_steps }
 import ./pattern { Pattern, Tools }
 import ./stamps { Stamp }
 
@@ -67,23 +67,19 @@ test "the solver agrees with trying everything, on small cloths" (seed: Int) {
   expect shortest_finish(attempt).map(steps => steps.size) == fewest_steps(attempt)
 }
 
-fn parse_steps(lines: Str) -> List<Step> {
-  lines.split(',').map(line => notation.parse_step(line.words().list()))
-}
-
 // Every square wants yellow, and d1 is waxed before it gets any. So the one shortest way is to wax
 // a1, dip in red, wax b1, dip in blue, boil and dip in yellow. Random cloths are seldom like this.
 test "a shortest way may end with a bath and not a boil" {
   dyes: List<Dye> = each([:blue, :red, :yellow], [:yellow, :red, :blue])
-  recipe = parse_steps("yellow, column a1, red, boil, column b1, blue, boil")
+  recipe = typed_steps("yellow, column a1, red, boil, column b1, blue, boil")
   var attempt =
     Attempt(Pattern([[:green, :orange, :black, :black]], Tools { stamps: [:column], dyes }, recipe))
-  for step in parse_steps("column b1, column c1, blue, column a1, red, boil, column d1") {
+  for step in typed_steps("column b1, column c1, blue, column a1, red, boil, column d1") {
     attempt.take_step(step)
   }
 
   expect fewest_steps(attempt) == 6
-  expect shortest_finish(attempt) == parse_steps("column a1, red, column b1, blue, boil, yellow")
+  expect shortest_finish(attempt) == typed_steps("column a1, red, column b1, blue, boil, yellow")
 }
 
 test "from any start that isn't ruined, each step that it gives leaves one fewer to go" (
