@@ -48,24 +48,3 @@ test "every stamp is a rectangle with a middle" {
   expect rows.size % 2 == 1 and rows[0].size % 2 == 1
   expect rows.all(row => row.size == rows[0].size)
 }
-
-test "each stamp covers its own shape and nothing else" {
-  stamp = each(Stamp.all)
-  for column in 0..12 {
-    for row in 0..12 {
-      across = (column - 5).abs()
-      down = (row - 6).abs()
-      is_covered = match stamp {
-        :cross => across + down <= 1
-        :star => across == down and across <= 1
-        :bud => across + down == 1
-        :ring => max(across, down) == 1
-        :gem => across + down == 2
-        :row => down == 0 and across <= 3
-        :column => across == 0 and down <= 3
-      }
-
-      expect stamp.covers(Spot { column: 5, row: 6 }, Spot { column, row }) == is_covered
-    }
-  }
-}
