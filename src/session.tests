@@ -1,8 +1,6 @@
-import sim
+// Examples of each command. session_drawn.tests compares random games with a model.
 import ./dyes { Dye }
 import ./helpers { game_after, last_answer, play }
-import ./model
-import ./save_format
 import ./stamps { Stamp }
 
 test "a step prints the cloth, and says why squares are ruined" {
@@ -433,335 +431,4 @@ test "typing each hint makes every pattern at par" {
   }
 
   expect last.contains("It can't be done in fewer!")
-}
-
-fn puzzle_on(page: book.Page) -> model.Puzzle {
-  rows = page.pattern.blank.squares.chunks_by(square => square.spot.row)
-  model.Puzzle {
-    title: page.title,
-    advice: page.advice,
-    picture: rows.map(row => row.map(square => square.target.letter).join("")),
-    stamps: page.pattern.tools.stamps.map(stamp => "{stamp.name}"),
-    dyes: page.pattern.tools.dyes.map(dye => "{dye.name}"),
-    par: page.pattern.par(),
-  }
-}
-
-// Leaves out what the model doesn't give: the stamps' drawings, and the padding in tables.
-fn comparable(printed: Str) -> List<Text> {
-  var lines = List<Text>(), grids_end = 0
-  for line in printed.lines() {
-    if line.find_bytes("Your cloth") is some(at) { grids_end = 2 * at - 9 }
-    if line.is_empty() { grids_end = 0 }
-    if grids_end == 0 {
-      lines.push(line.words().list().join(" "))
-    } else if not line.first_bytes(grids_end).is_blank() {
-      lines.push(line.first_bytes(grids_end).trim_end())
-    }
-  }
-
-  lines
-}
-
-// The game and its model, which are given the same lines.
-data Pair { session: Session, game: model.Game }
-
-fn Pair.new() -> Pair {
-  Pair { session: Session(), game: model.Game(book.pages.map(puzzle_on)) }
-}
-
-fn Pair.play(edit self, line: Str) {
-  expect comparable(play(edit @session, line)) == @game.answer(line)
-}
-
-fn Pair.follow_recipe(edit self, steps_left: Size) {
-  recipe = book.pages[@session.page].pattern.recipe
-  for step in recipe[..recipe.size - steps_left] { @play(notation.step_text(step)) }
-}
-
-// The game goes on from its save, and the model as if it had never stopped.
-fn Pair.stop_and_resume(edit self) {
-  saved = save_format.encode(@session)
-  expect saved == @game.save()
-
-  resumed = save_format.decode(saved)
-  expect resumed == @session
-  @session = resumed
-}
-
-// Each number chooses among the pattern's own tools or squares.
-type Move = stamp(u8, u8) | dip(u8) | boil | undo | undo_several(u8) | redo | redo_several(u8)
-
-fn Move.line(self, puzzle: model.Puzzle) -> Text {
-  width = puzzle.picture[0].size
-  match self {
-    :stamp(tool, square) => {
-      middle = model.square_name(Int(square) % width, Int(square) / width % puzzle.picture.size)
-      "stamp {puzzle.stamps[Int(tool) % puzzle.stamps.size]} {middle}"
-    }
-    :dip(tool) => "dip {puzzle.dyes[Int(tool) % puzzle.dyes.size]}"
-    :boil => "boil"
-    :undo => "undo"
-    :undo_several(count) => "undo {count % 5}"
-    :redo => "redo"
-    :redo_several(count) => "redo {count % 5}"
-  }
-}
-
-test "every cloth that's printed matches a plain model" (moves: List<Move>) {
-  var pair = Pair()
-  pair.play("play {1 + Sim.below(book.pages.size)}")
-  for move in moves { pair.play(move.line(pair.game.puzzle())) }
-  if not pair.game.is_in_play() { pair.play("hint") }
-}
-
-test "undo with a number leaves what that many single undos would" (moves: List<Move>) {
-  var pair = Pair()
-  pair.play("play {1 + Sim.below(book.pages.size)}")
-  pair.follow_recipe(Sim.below(3))
-  for move in moves { pair.play(move.line(pair.game.puzzle())) }
-
-  var one_by_one = copy pair.session
-  for count in 1..=pair.session.attempt().steps().size {
-    var at_once = copy pair.session
-    _ = play(edit at_once, "undo {count}")
-    _ = play(edit one_by_one, "undo")
-    expect at_once == one_by_one
-  }
-}
-
-test "redo with a number reverses that undo, and leaves what single redos would" (
-  moves: List<Move>,
-) {
-  var pair = Pair()
-  pair.play("play {1 + Sim.below(book.pages.size)}")
-  pair.follow_recipe(Sim.below(3))
-  for move in moves { pair.play(move.line(pair.game.puzzle())) }
-
-  var session = copy pair.session
-  for count in 1..=session.attempt().steps().size {
-    _ = play(edit session, "undo {count}, redo {count}")
-    expect session == pair.session
-  }
-
-  pair.play("restart")
-  var one_by_one = copy pair.session
-  for count in 1..=pair.session.attempt().waiting().size {
-    var at_once = copy pair.session
-    _ = play(edit at_once, "redo {count}")
-    _ = play(edit one_by_one, "redo")
-    expect at_once == one_by_one
-  }
-}
-
-type Command = look | chart | steps | best | patterns | next | restart | undo | redo | hint
-
-// Random steps seldom finish a cloth, so `recipe` starts again and goes to the end, or nearly.
-// `slow_recipe` wastes a few steps first, and always goes to the end.
-type Turn =
-  | move(Move)
-  | command(Command)
-  | play(u8)
-  | recipe(u8)
-  | slow_recipe(u8)
-  | any_stamp(Stamp, u8, u8)
-  | any_dye(Dye)
-  | stop_and_resume
-
-test "a whole game matches the model, across patterns and with refused steps" (turns: List<Turn>) {
-  var pair = Pair()
-  for turn in turns {
-    match turn {
-      :move(move) => pair.play(move.line(pair.game.puzzle()))
-      :command(:hint) if pair.game.is_in_play() => {}  // solver.tests covers these hints.
-      :command(command) => pair.play(command.name)
-      :play(page) => pair.play("play {1 + Int(page) % book.pages.size}")
-      :recipe(steps_left) => {
-        pair.play("restart")
-        pair.follow_recipe(steps_left % 3)
-      }
-      :slow_recipe(wasted) => {
-        pair.play("restart")
-        for _ in 0..=wasted % 3 { pair.play("boil") }
-        pair.follow_recipe(0)
-      }
-      :any_stamp(stamp, column, row) =>
-        pair.play("stamp {stamp.name} {model.square_name(column % 8, row % 8)}")
-      :any_dye(dye) => pair.play("dip {dye.name}")
-      :stop_and_resume => pair.stop_and_resume()
-    }
-  }
-
-  pair.stop_and_resume()
-  pair.play("patterns")
-}
-
-test "the book can be finished out of order, and a finished pattern can be opened again" {
-  var pair = Pair()
-  for page in [12, 1, 7, 8, 2, 11, 3, 10, 4, 9, 6, 5] {
-    for line in ["play {page}", "next", "play {page}", "chart"] { pair.play(line) }
-    if page % 5 == 0 { pair.play("boil") }
-    pair.follow_recipe(0)
-    pair.stop_and_resume()
-    for line in ["boil", "hint", "look", "steps", "best", "patterns", "next"] { pair.play(line) }
-  }
-
-  for line in ["undo", "next", "play 1", "next", "boil", "restart", "patterns"] { pair.play(line) }
-}
-
-// Steps for a line of a save. Random ones seldom finish, so most are built around the recipe.
-type SavedSteps =
-  | moves(List<Move>)
-  | recipe(boils: u8)
-  | short_recipe
-  | recipe_and(Move)
-  | any_stamp(Stamp, u8)
-  | any_dye(Dye)
-
-data SavedLine { is_best: Bool, page: u8, steps: SavedSteps }
-
-fn SavedSteps.typed(self, page: book.Page) -> List<Text> {
-  recipe = page.pattern.recipe.map(notation.step_text)
-  match self {
-    :moves(moves) => moves.map(move => move.line(puzzle_on(page)))
-    :recipe(boils) => List.filled_by(boils % 2, _ => "boil") + recipe
-    :short_recipe => recipe[..recipe.size - 1]
-    :recipe_and(move) => recipe + [move.line(puzzle_on(page))]
-    :any_stamp(stamp, column) => ["stamp {stamp.name} {model.square_name(column % 8, 0)}"]
-    :any_dye(dye) => ["dip {dye.name}"]
-  }
-}
-
-// Types the steps into the model, on a fresh cloth, and says whether a save may hold them.
-fn could_be_saved(page: Int, steps: [Text], is_best: Bool) -> Bool {
-  var game = model.Game([puzzle_on(book.pages[page])]), last = List<Text>()
-  for step in steps {
-    last = game.answer(step)
-    if not last[0].starts_with("Step ") { return false }
-  }
-
-  not steps.is_empty() and (not is_best or last.any(line => line.starts_with("Finished in")))
-}
-
-test "a file is read as if it were played, or refused at its first line that couldn't be" (
-  lines: List<SavedLine>,
-) {
-  // A bad line is taken out again once it has been refused, so that the file can grow.
-  var text = "wax-before-dye 1\n", given = Map<(Int, Bool), List<Text>>()
-  for line in lines {
-    page = Int(line.page) % 4
-    steps = line.steps.typed(book.pages[page])
-    label = if line.is_best { "best" } else { "cloth" }
-    longer = "{text}{label} {page + 1}: {steps.join(", ")}\n"
-    if not given.has((page, line.is_best)) and could_be_saved(page, steps, line.is_best) {
-      text = longer
-      given[(page, line.is_best)] = steps
-    } else {
-      expect save_format.decode(longer + "rubbish") fails save_format.BadLine { number, .. }
-        and number == given.size + 2
-    }
-  }
-
-  var played = Pair()
-  for page in reverse 0..4 {
-    played.play("play {page + 1}")
-    for is_best in [true, false] {
-      played.play("restart")
-      for step in given.get((page, is_best)) else [] { played.play(step) }
-    }
-
-    // The restart left the best's steps waiting, and this file has no redo lines.
-    played.session.restore_waiting(page, [])
-  }
-
-  expect save_format.decode(text) == played.session
-}
-
-test "a redo line is read just when its steps could be typed next, and redo then plays them" (
-  saved: SavedSteps,
-  is_redo_first: Bool,
-) {
-  // The cloth gets some of the steps, as far as they can be played, and the rest wait.
-  page = Sim.below(4)
-  steps = saved.typed(book.pages[page])
-  var taken = Sim.below(steps.size + 1)
-  while taken > 0 and not could_be_saved(page, steps[..taken], false) { taken -= 1 }
-
-  cloth = if taken == 0 { "" } else { "cloth {page + 1}: {steps[..taken].join(", ")}" }
-  redo = "redo {page + 1}: {steps[taken..].join(", ")}"
-  lines = if is_redo_first { "{redo}\n{cloth}" } else { "{cloth}\n{redo}" }
-  text = "wax-before-dye 1\n{lines}\nopen {page + 1}\n"
-  if taken == steps.size or not could_be_saved(page, steps, false) {
-    redo_number = if is_redo_first { 2 } else { 3 }
-    expect save_format.decode(text) fails save_format.BadLine { number, .. }
-      and number == redo_number
-
-    is_only_too_long =
-      taken < steps.size and steps[taken..].all(step => could_be_saved(page, [step], false))
-    expect save_format.decode(text + "rubbish") fails save_format.BadLine { number: blamed, .. }
-      and blamed == if is_only_too_long { 5 } else { redo_number }
-    return
-  }
-
-  var played = Pair(), resumed = save_format.decode(text)
-  played.play("play {page + 1}")
-  for step in steps { played.play(step) }
-  _ = play(edit resumed, "redo {steps.size - taken}")
-  expect resumed == played.session
-}
-
-type Label = best | cloth | redo
-data DrawnLine { label: Label, is_second_page: Bool, steps: SavedSteps, is_mistyped: Bool }
-
-fn DrawnLine.page(self) -> Int {
-  if @is_second_page { 1 } else { 0 }
-}
-
-fn DrawnLine.typed(self) -> List<Text> { @steps.typed(book.pages[@page()]) }
-
-fn DrawnLine.text(self) -> Text {
-  "{@label.name} {@page() + 1}{if @is_mistyped { "" } else { ":" }} {@typed().join(", ")}\n"
-}
-
-// Says whether the line is wrong whatever the cloths are.
-fn DrawnLine.is_wrong(self, above: [DrawnLine]) -> Bool {
-  if @is_mistyped or above.any(line => line.label == @label and line.page() == @page()) {
-    return true
-  }
-
-  if @label is not :redo {
-    return not could_be_saved(@page(), @typed(), @label is :best)
-  }
-
-  @typed().is_empty() or @typed().any(step => not could_be_saved(@page(), [step], false))
-}
-
-fn line_to_blame(lines: [DrawnLine]) -> Int? {
-  for at, line in lines {
-    if line.is_wrong(lines[..at]) { return at }
-  }
-
-  lines.find_where(line => {
-    cloth = lines.filter(other => other.label is :cloth and other.page() == line.page())
-    steps = cloth.flat_map(other => other.typed()) + line.typed()
-    line.label is :redo and not could_be_saved(line.page(), steps, false)
-  })
-}
-
-test "a refusal names the first line that's wrong in itself, or else a redo past the finish" (
-  drawn: List<DrawnLine>,
-) {
-  // Each line that's blamed is taken out, until the file opens.
-  var lines = copy drawn
-  loop {
-    text = "wax-before-dye 1\n{lines.map(line => line.text()).join("")}"
-    blamed = line_to_blame(lines) else {
-      _ = save_format.decode(text)
-      return
-    }
-
-    expect save_format.decode(text) fails save_format.BadLine { number, .. }
-      and number == blamed + 2
-    _ = lines.remove(blamed)
-  }
 }
