@@ -18,8 +18,6 @@ type SavedSteps =
   | any_stamp(Stamp, u8)
   | any_dye(Dye)
 
-data SavedLine { is_best: Bool, page: u8, steps: SavedSteps }
-
 fn SavedSteps.typed(self, page: book.Page) -> List<Text> {
   recipe = page.pattern.recipe.map(notation.step_text)
   match self {
@@ -43,38 +41,65 @@ fn could_be_saved(page: Int, steps: [Text], is_best: Bool) -> Bool {
   not steps.is_empty() and (not is_best or last.any(line => line.starts_with("Finished in")))
 }
 
+type Label = best | cloth | redo
+type Page = Int where 0 <= it < 4
+data SavedLine { label: Label, page: Page, steps: SavedSteps, is_mistyped: Bool }
+
+fn SavedLine.typed(self) -> List<Text> { @steps.typed(book.pages[@page]) }
+
+fn SavedLine.text(self) -> Text {
+  "{@label.name} {@page + 1}{if @is_mistyped { "" } else { ":" }} {@typed().join(", ")}\n"
+}
+
+// Says whether the line is wrong whatever the cloths are.
+fn SavedLine.is_wrong(self, above: [SavedLine]) -> Bool {
+  if @is_mistyped or above.any(line => line.label == @label and line.page == @page) { return true }
+
+  if @label is not :redo { return not could_be_saved(@page, @typed(), @label is :best) }
+
+  @typed().is_empty() or @typed().any(step => not could_be_saved(@page, [step], false))
+}
+
+fn file_of(lines: [SavedLine]) -> Text {
+  "wax-before-dye 1\n{lines.map(line => line.text()).join("")}"
+}
+
+// The steps of the page's line with this label, if it has one.
+fn steps_given(lines: [SavedLine], label: Label, page: Int) -> List<Text> {
+  lines.filter(line => line.label == label and line.page == page).flat_map(line => line.typed())
+}
+
+type BestOrClothLine = SavedLine where it.label is not :redo and not it.is_mistyped
+
 test "a file is read as if it were played, or refused at its first line that couldn't be" (
-  lines: List<SavedLine>,
+  drawn: List<BestOrClothLine>,
 ) {
   // A bad line is taken out again once it has been refused, so that the file can grow.
-  var text = "wax-before-dye 1\n", given = Map<(Int, Bool), List<Text>>()
-  for line in lines {
-    page = Int(line.page) % 4
-    steps = line.steps.typed(book.pages[page])
-    label = if line.is_best { "best" } else { "cloth" }
-    longer = "{text}{label} {page + 1}: {steps.join(", ")}\n"
-    if not given.has((page, line.is_best)) and could_be_saved(page, steps, line.is_best) {
-      text = longer
-      given[(page, line.is_best)] = steps
+  var lines = List<SavedLine>()
+  for line in drawn {
+    if line.is_wrong(lines) {
+      expect save_format.decode(
+        file_of(lines) + line.text() + "rubbish"
+      ) fails save_format.BadLine { number, .. } and number == lines.size + 2
     } else {
-      expect save_format.decode(longer + "rubbish") fails save_format.BadLine { number, .. }
-        and number == given.size + 2
+      lines.push(line)
     }
   }
+
+  game = save_format.decode(file_of(lines))
+  expect game.page == 0
 
   var played = Pair()
-  for page in reverse 0..4 {
+  for page, attempt in game.attempts {
     played.play("play {page + 1}")
-    for is_best in [true, false] {
+    for label in [Label.best, :cloth] {
       played.play("restart")
-      for step in given.get((page, is_best)) else [] { played.play(step) }
+      for step in steps_given(lines, label, page) { played.play(step) }
     }
 
-    // The restart left the best's steps waiting, and this file has no redo lines.
-    played.session.restore_waiting(page, [])
+    expect attempt.steps() == played.attempt().steps() and attempt.cloth == played.attempt().cloth
+    expect attempt.best == played.attempt().best and attempt.waiting().is_empty()
   }
-
-  expect save_format.decode(text) == played.session
 }
 
 test "a redo line is read just when its steps could be typed next, and redo then plays them" (
@@ -110,51 +135,27 @@ test "a redo line is read just when its steps could be typed next, and redo then
   expect resumed == played.session
 }
 
-type Label = best | cloth | redo
-data DrawnLine { label: Label, is_second_page: Bool, steps: SavedSteps, is_mistyped: Bool }
-
-fn DrawnLine.page(self) -> Int {
-  if @is_second_page { 1 } else { 0 }
-}
-
-fn DrawnLine.typed(self) -> List<Text> { @steps.typed(book.pages[@page()]) }
-
-fn DrawnLine.text(self) -> Text {
-  "{@label.name} {@page() + 1}{if @is_mistyped { "" } else { ":" }} {@typed().join(", ")}\n"
-}
-
-// Says whether the line is wrong whatever the cloths are.
-fn DrawnLine.is_wrong(self, above: [DrawnLine]) -> Bool {
-  if @is_mistyped or above.any(line => line.label == @label and line.page() == @page()) {
-    return true
-  }
-
-  if @label is not :redo {
-    return not could_be_saved(@page(), @typed(), @label is :best)
-  }
-
-  @typed().is_empty() or @typed().any(step => not could_be_saved(@page(), [step], false))
-}
-
-fn line_to_blame(lines: [DrawnLine]) -> Int? {
+fn line_to_blame(lines: [SavedLine]) -> Int? {
   for at, line in lines {
     if line.is_wrong(lines[..at]) { return at }
   }
 
   lines.find_where(line => {
-    cloth = lines.filter(other => other.label is :cloth and other.page() == line.page())
-    steps = cloth.flat_map(other => other.typed()) + line.typed()
-    line.label is :redo and not could_be_saved(line.page(), steps, false)
+    steps = steps_given(lines, :cloth, line.page) + line.typed()
+    line.label is :redo and not could_be_saved(line.page, steps, false)
   })
 }
 
+// With only two pages, lines often bear on each other.
+type CrowdedLine = SavedLine where it.page < 2
+
 test "a refusal names the first line that's wrong in itself, or else a redo past the finish" (
-  drawn: List<DrawnLine>,
+  drawn: List<CrowdedLine>,
 ) {
   // Each line that's blamed is taken out, until the file opens.
   var lines = copy drawn
   loop {
-    text = "wax-before-dye 1\n{lines.map(line => line.text()).join("")}"
+    text = file_of(lines)
     blamed = line_to_blame(lines) else {
       _ = save_format.decode(text)
       return
