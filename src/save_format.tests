@@ -1,4 +1,7 @@
+// Examples of saves. save_format_drawn.tests compares random ones with a model.
 import ./helpers { game_after, play }
+
+const unknown_form = `Expected "open N", "best N: STEPS", "cloth N: STEPS" or "redo N: STEPS".`
 
 // Reads these lines, under a good first line.
 fn decode_lines(lines: [Str]) -> Session { decode("wax-before-dye 1\n{lines.join("\n")}") }
@@ -52,61 +55,47 @@ test "saved waiting steps that finish the cloth count once they're put back" {
   expect game == game_after("cross c3, blue, boil")
 }
 
-test "no step waits after the finish" {
-  (lines, reason) = each(
-    ("redo 1: boil, boil\ncloth 1: cross c3, blue", "2: Step 2 comes after the cloth is finished."),
-    ("cloth 1: cross c3, blue, boil\nredo 1: boil", "3: Step 1 comes after the cloth is finished."),
-  )
-
-  expect refusal("wax-before-dye 1\n{lines}") == reason
-  expect refusal("wax-before-dye 1\n{lines}\nrubbish").starts_with("4: Expected ")
-}
-
-test "a redo line can be the first bad one" {
-  (lines, reason) = each(
-    (
-      "redo 1: boil\nopen 0\ncloth 1: cross c3, blue, boil",
-      "3: The book only has patterns 1 to 12.",
-    ),
-    ("open 0\nredo 1: red", "2: The book only has patterns 1 to 12."),
-    ("redo 1: red\ncloth 1:", "2: Step 1 isn't allowed. This pattern has no red dye. Dyes: blue."),
-    ("redo 1: cross c3, blue, boil, boil\ncloth 1:", "3: There are no steps after the colon."),
-  )
-
-  expect refusal("wax-before-dye 1\n{lines}{each("", "\nrubbish")}") == reason
-}
+// On a fresh cloth, the last of these steps comes after the finish.
+const too_far = "redo 1: cross c3, blue, boil, boil"
 
 test "a redo line is blamed for a step after the finish only if nothing else is wrong" {
-  too_far = "redo 1: cross c3, blue, boil, boil"
-  (lines, reason) = each(
-    (
-      "{too_far}, red\ncloth 1: pink",
-      "2: Step 5 isn't allowed. This pattern has no red dye. Dyes: blue.",
-    ),
-    (
-      "{too_far}\ncloth 1 blue",
-      "3: Expected \"open N\", \"best N: STEPS\", \"cloth N: STEPS\" or \"redo N: STEPS\".",
-    ),
+  (lines, answer) = each(
     ("{too_far}\ncloth 1: blue", "accepted"),
-    (
-      "cloth 1: cross c3\nredo 1: blue, boil, boil\n\nopen 13",
-      "5: The book only has patterns 1 to 12.",
-    ),
-    (
-      "{too_far}, cross h1",
-      "2: Step 5 isn't allowed. h1 isn't on the cloth, and a stamp's middle has to be.",
-    ),
-    (
-      "cloth 1: cross c3, blue, boil\nredo 1: red",
-      "3: Step 1 isn't allowed. This pattern has no red dye. Dyes: blue.",
-    ),
+    ("redo 1: boil, boil\ncloth 1: cross c3, blue", "2: Step 2 comes after the cloth is finished."),
+    ("cloth 1: cross c3, blue, boil\nredo 1: boil", "3: Step 1 comes after the cloth is finished."),
     (
       "open 2\nredo 2: red, boil, boil\n{too_far}\ncloth 2: bud c3, yellow, star c3",
       "3: Step 3 comes after the cloth is finished.",
     ),
   )
 
-  expect refusal("wax-before-dye 1\n{lines}\n") == reason
+  text = "wax-before-dye 1\n{lines}"
+  expect refusal(text + each("", "\n")) == answer
+  expect refusal("{text}\nrubbish") == "{text.lines().size + 1}: {unknown_form}"
+}
+
+test "the first mistake of any other kind is named, in a redo line or around it" {
+  no_red = "isn't allowed. This pattern has no red dye. Dyes: blue."
+  no_pattern = "The book only has patterns 1 to 12."
+  (lines, reason) = each(
+    // It's in the redo line.
+    ("redo 1: red\ncloth 1:", "2: Step 1 {no_red}"),
+    ("cloth 1: cross c3, blue, boil\nredo 1: red", "3: Step 1 {no_red}"),
+    ("{too_far}, red\ncloth 1: pink", "2: Step 5 {no_red}"),
+    (
+      "{too_far}, cross h1",
+      "2: Step 5 isn't allowed. h1 isn't on the cloth, and a stamp's middle has to be.",
+    ),
+
+    // It's in another line.
+    ("open 0\nredo 1: red", "2: {no_pattern}"),
+    ("redo 1: boil\nopen 0\ncloth 1: cross c3, blue, boil", "3: {no_pattern}"),
+    ("cloth 1: cross c3\nredo 1: blue, boil, boil\n\nopen 13", "5: {no_pattern}"),
+    ("{too_far}\ncloth 1:", "3: There are no steps after the colon."),
+    ("{too_far}\ncloth 1 blue", "3: {unknown_form}"),
+  )
+
+  expect refusal("wax-before-dye 1\n{lines}{each("", "\n", "\nrubbish")}") == reason
 }
 
 test "a blank text, or just the first line, is a new game" {
@@ -172,8 +161,7 @@ test "any other line has to have one of the four forms" {
     "boil",
     ":",
   )
-  expect refusal("wax-before-dye 1\n{line}")
-    == "2: Expected \"open N\", \"best N: STEPS\", \"cloth N: STEPS\" or \"redo N: STEPS\"."
+  expect refusal("wax-before-dye 1\n{line}") == "2: {unknown_form}"
 }
 
 test "a pattern has to be in the book" {
