@@ -1,4 +1,6 @@
 // Keeps a game in the file that --save names.
+part save_file/lock
+
 import colors { ColorSupport }
 import file_changes { Snapshot }
 import file_details
@@ -13,12 +15,18 @@ pub type SaveFile { path: Path, saved: Text, lock: io.Lock }
 // The message names the file, and says what went wrong.
 pub data Failure { message: Text }
 
-fn failure(path: Path, verb: Str, cause: io.Error) -> Failure {
-  if cause.reason is :changed {
-    return Failure { message: "can't {verb} {path.display()}: something else has changed it" }
+// What couldn't be done with the file. A game can't `use` one that it can't lock.
+type Action = read | use | write | save
+
+fn failure(action: Action, path: Path, cause: io.Error) -> Failure {
+  problem = match (action, cause.reason) {
+    (:use, :busy) => "{path.display()}: another running game is using it"
+    (:use, _) => "{path.display()}: {cause.unquoted()}"  // This names the lock file too.
+    (_, :changed) => "{path.display()}: something else has changed it"
+    else => io.error(path, cause.reason).unquoted()
   }
 
-  Failure { message: "can't {verb} {io.error(path, cause.reason).unquoted()}" }
+  Failure { message: "can't {action.name} {problem}" }
 }
 
 // Reads the game and writes it back, which shows that it can be saved before any of it is played.
@@ -29,9 +37,9 @@ pub fn open(take path: Path, palette: ColorSupport) -> (SaveFile, Session) {
 
   claim before file_changes.snapshot(_, _) { io.lock returned _ }
 
-  check_is_file(path) catch e { fail failure(path, "read", e) }
-  lock = take_lock(path)
-  found = file_changes.snapshot(path) catch e { fail failure(path, "read", e) }
+  check_is_file(path) catch e { fail failure(:read, path, e) }
+  lock = take_lock(path) catch e { fail failure(:use, path, e) }
+  found = file_changes.snapshot(path) catch e { fail failure(:read, path, e) }
   game = save_format.decode((found.bytes else []).utf8_lossy(), palette) catch bad {
     fail Failure { message: "{path.display()}, line {bad.number}: {bad.reason()}" }
   }
@@ -41,7 +49,7 @@ pub fn open(take path: Path, palette: ColorSupport) -> (SaveFile, Session) {
     // A disk can fail after the new file is in place, and by then it's too late to refuse the old.
     // If there's no telling, play goes on, since both files hold the same game.
     now = file_changes.snapshot(path).bytes catch _ { copy saved.bytes }
-    if now == found.bytes or now != saved.bytes { fail failure(path, "write", e) }
+    if now == found.bytes or now != saved.bytes { fail failure(:write, path, e) }
   }
 
   (SaveFile { path, saved, lock }, game)
@@ -52,30 +60,6 @@ fn check_is_file(path: Path) {
   stat = io.stat(path) else return
   if stat.kind is :folder { fail io.error(path, :is_folder) }
   if stat.kind is not :file { fail io.error(path, :not_file) }
-}
-
-// Each save puts a new file at the path, so the lock is on another beside it. Links are followed,
-// so that two names for one save share a lock. It's never removed, since a game that had just
-// opened it could then lock a file that the next game can't see.
-fn take_lock(path: Path) -> io.Lock {
-  {
-    lock_path: Path = "{file_details.resolve_link(path)}.lock"
-    make_lock_file(lock_path)
-    io.lock(lock_path, 0s)
-  } catch e {
-    reason = if e.reason is :busy { "another running game is using it" } else { e.unquoted() }
-    fail Failure { message: "can't use {path.display()}: {reason}" }
-  }
-}
-
-// Anyone may open it, since there's no telling who will be given the save later. It's created with
-// that mode, as a kill could come before a chmod.
-fn make_lock_file(path: Path) {
-  var cause: io.Error? = none
-  umask = ProcessControl.umask(0)
-  _ = io.create_new(path, replacing: none) catch e { cause = e }
-  _ = ProcessControl.umask(umask)
-  if cause is some(e) and e.reason is not :exists { fail e }
 }
 
 // Replaces the file, or fails with :changed if it's no longer as it was found.
@@ -128,7 +112,7 @@ pub fn SaveFile.keep(edit self, game: Session) {
 
   text = save_format.encode(game)
   if text == @saved { return }
-  overwrite(@path, find_unchanged(@path, @saved), text) catch e { fail failure(@path, "save", e) }
+  overwrite(@path, find_unchanged(@path, @saved), text) catch e { fail failure(:save, @path, e) }
 
   @saved = text
 
