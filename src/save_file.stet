@@ -1,5 +1,5 @@
 // Keeps a game in the file that --save names.
-part save_file/lock
+part save_file/lock, save_file/replace
 
 import colors { ColorSupport }
 import file_changes { Snapshot }
@@ -46,56 +46,11 @@ pub fn open(take path: Path, palette: ColorSupport) -> (SaveFile, Session) {
 
   saved = save_format.encode(game)
   overwrite(path, found, saved) catch e {
-    // A disk can fail after the new file is in place, and by then it's too late to refuse the old.
-    // If there's no telling, play goes on, since both files hold the same game.
-    now = file_changes.snapshot(path).bytes catch _ { copy saved.bytes }
-    if now == found.bytes or now != saved.bytes { fail failure(:write, path, e) }
+    // A file is only refused if it's left as it was. Play can go on, as both hold the same game.
+    if not may_have_overwritten(path, found, saved) { fail failure(:write, path, e) }
   }
 
   (SaveFile { path, saved, lock }, game)
-}
-
-// A pipe or a device can't keep a game, and reading one might never end.
-fn check_is_file(path: Path) {
-  stat = io.stat(path) else return
-  if stat.kind is :folder { fail io.error(path, :is_folder) }
-  if stat.kind is not :file { fail io.error(path, :not_file) }
-}
-
-// Replaces the file, or fails with :changed if it's no longer as it was found.
-fn overwrite(path: Path, found: Snapshot, text: Str) {
-  claim never uses files except [files.read, Snapshot.replace_if_unchanged, io.save]
-  claim before Snapshot.replace_if_unchanged(expected, to, data) {
-    expected.bytes == found.bytes and to.display() == path.display() and data == text.bytes
-  }
-
-  claim before io.save(to, data, _) {
-    last file_changes.snapshot returned now
-      and now.bytes == found.bytes
-      and to.display() == path.display()
-      and data == text.bytes
-  }
-
-  claim if succeeds {
-    Snapshot.replace_if_unchanged returned _ or io.save returned _
-  }
-
-  found.replace_if_unchanged(path, text) catch io.Error { reason: :denied, .. } {
-    // Another user's killed game can leave a draft that blocks that call, but not a plain save.
-    if file_changes.snapshot(path).bytes != found.bytes { fail io.error(path, :changed) }
-    io.save(path, text)
-  }
-}
-
-// Reads the file, and fails with :changed unless it's missing or holds just this text.
-fn find_unchanged(path: Path, saved: Str) -> Snapshot {
-  check_is_file(path)
-  found = file_changes.snapshot(path, saved.size) catch io.Error { reason: :too_large, .. } {
-    fail io.error(path, :changed)
-  }
-
-  if found.bytes is some(held) and held != saved.bytes { fail io.error(path, :changed) }
-  found
 }
 
 // Saves the game, unless it's the one that was last saved.
@@ -117,6 +72,6 @@ pub fn SaveFile.keep(edit self, game: Session) {
   @saved = text
 
   // The save may have gone to a new place, so the lock follows it. Usually it's busy because this
-  // game has it. If it can't be had for any other reason, the check above still guards the file.
+  // game has it. If it can't be had for any other reason, `find_unchanged` still guards the file.
   @lock = take_lock(@path) catch _ { return }
 }
