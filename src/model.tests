@@ -190,7 +190,7 @@ pub fn Game.answer(edit self, line: Str) -> List<Text> {
     ["best"] => @best_finish()
     ["hint"] => [@hint()]
     ["play", number] => @turn_to((number.to_int() else panic("no number")) - 1)
-    ["next"] => if @next_page() is some(page) { @turn_to(page) } else { [@farewell()] }
+    ["next"] => if @next_page() is some(page) { @turn_to(page) } else { [@closing_line()] }
     ["restart"] => {
       @book[@page] = Work { ..Work(@puzzle()), waiting: @work().steps + @work().waiting }
       @report("Here's a fresh cloth.")
@@ -285,7 +285,7 @@ fn Game.take_step(edit self, line: Str) -> List<Text> {
 fn Game.report(self, headline: Str) -> List<Text> {
   lines = ["{headline}", ""] + @work().progress()
   if not is_finished(@work().cells()) { return lines }
-  page = @next_page() else return lines + [@farewell()]
+  page = @next_page() else return lines + [@closing_line()]
   lines + ["Type next for {@book[page].puzzle.title}."]
 }
 
@@ -308,7 +308,7 @@ fn Game.next_page(self) -> Int? {
   unfinished.first_where(page => page > @page) else unfinished.first()
 }
 
-fn Game.farewell(self) -> Text {
+fn Game.closing_line(self) -> Text {
   var at_par = 0
   for page, work in @book {
     if @best(page) == work.puzzle.par { at_par += 1 }

@@ -1,4 +1,4 @@
-// Answers each line that the player types.
+// Does what each line that the player types asks for. The words of its answer come from view.
 import colors { ColorSupport }
 import ./attempt { Attempt, best_after }
 import ./book
@@ -7,8 +7,6 @@ import ./notation { BadStep }
 import ./pattern { Refusal, allows }
 import ./solver
 import ./view
-
-const already_finished = "This cloth is finished. Type next, or restart to try it again.\n"
 
 // There's an attempt for each page of the book, so turning to another loses no work.
 pub type Session {
@@ -49,7 +47,7 @@ pub fn Session.restore_waiting(edit self, page: Size, steps: [Step]) {
 
 fn Session.attempt(self) -> edit Attempt { @attempts[@page] }
 
-pub fn Session.greeting(self) -> Text { "{view.welcome}\n{@introduction()}" }
+pub fn Session.greeting(self) -> Text { view.greeting(@page, @attempt(), @palette) }
 
 // Returns the lines to print, or none if the player has quit.
 pub fn Session.answer(edit self, line: Str) -> Text? {
@@ -103,7 +101,7 @@ pub fn Session.answer(edit self, line: Str) -> Text? {
     ["patterns"] => view.contents(@attempts, @page)
     ["next"] => @next()
     ["play", number] if page_numbered(number) is some(page) => @turn_to(page)
-    ["play", ..] => "Name a pattern from 1 to {book.pages.size}, as in: play 2\n"
+    ["play", ..] => view.bad_pattern_number()
     else => @take_step(words) catch e {
       match e {
         BadStep(mistake) => view.bad_step(mistake, @attempt().pattern.tools)
@@ -153,12 +151,7 @@ spec fn new_step(attempt: Attempt, typed: [Str]) -> Step? {
   none
 }
 
-fn Session.introduction(self) -> Text {
-  page = book.pages[@page]
-  chart = view.chart(page.pattern.tools.dyes)
-  heading = "Pattern {@page + 1} of {book.pages.size}: {page.title}"
-  "{heading}\n{page.advice}\n\n{chart}\n{view.progress(@attempt(), @palette)}"
-}
+fn Session.introduction(self) -> Text { view.introduction(@page, @attempt(), @palette) }
 
 fn Session.take_step(edit self, words: [Str]) -> Text {
   spec before = (old @attempt())
@@ -178,18 +171,16 @@ fn Session.take_step(edit self, words: [Str]) -> Text {
   }
 
   step = notation.parse_step(words)
-  if @attempt().cloth.is_finished() { return already_finished }
+  if @attempt().cloth.is_finished() { return view.already_finished }
 
   @attempt().take_step(step)
-  @report("Step {@attempt().steps().size}: {notation.step_text(step)}")
+  @report(view.numbered_step(@attempt().steps().size, step))
 }
 
 fn Session.hint(self) -> Text {
   steps =
     solver.shortest_finish(@attempt()) else return view.undo_hint(@attempt().steps_since_ruin())
-  first = steps.first() else return already_finished
-  count = steps.size.with_noun("more step", "more steps")
-  "It can be finished in {count}. Try: {notation.step_text(first)}\n"
+  view.hint(steps)
 }
 
 fn Session.undo(edit self, count: Size) -> Text {
@@ -206,11 +197,11 @@ fn Session.redo(edit self, count: Size) -> Text {
 
 fn Session.restart(edit self) -> Text {
   _ = @attempt().undo(@attempt().steps().size)
-  @report("Here's a fresh cloth.")
+  @report(view.restarted)
 }
 
 fn Session.report(self, headline: Str) -> Text {
-  report = "{headline}\n\n{view.progress(@attempt(), @palette)}"
+  report = view.report(headline, @attempt(), @palette)
   if @attempt().cloth.is_finished() { report + @what_is_next() } else { report }
 }
 
@@ -237,11 +228,11 @@ fn Session.next_unfinished(self) -> Size? {
 }
 
 fn Session.next(edit self) -> Text {
-  page = @next_unfinished() else return view.farewell(@attempts)
+  page = @next_unfinished() else return view.closing_line(@attempts)
   @turn_to(page)
 }
 
 fn Session.what_is_next(self) -> Text {
-  page = @next_unfinished() else return view.farewell(@attempts)
-  "Type next for {book.pages[page].title}.\n"
+  page = @next_unfinished() else return view.closing_line(@attempts)
+  view.offer_next(page)
 }

@@ -404,7 +404,7 @@ test "a hint starts from the cloth as it is" {
   expect last_answer("cross c2, boil, cross c3, hint")
     == "It can be finished in 2 more steps. Try: dip blue\n"
   expect last_answer("cross c3, blue, hint") == "It can be finished in 1 more step. Try: boil\n"
-  expect last_answer("cross c3, blue, boil, hint") == already_finished
+  expect last_answer("cross c3, blue, boil, hint") == view.already_finished
 }
 
 test "a hint for a ruined cloth says how far to go back" {

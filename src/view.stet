@@ -41,6 +41,24 @@ pub const help = """
 
   """
 
+pub const restarted = "Here's a fresh cloth."
+pub const already_finished = "This cloth is finished. Type next, or restart to try it again.\n"
+
+// The count has no commas, so that a player can type it after undo or redo.
+fn counted(count: Size, noun: Str) -> Text {
+  if count == 1 { "1 {noun}" } else { "{count} {noun}s" }
+}
+
+pub fn greeting(page: Size, attempt: Attempt, palette: ColorSupport) -> Text {
+  "{welcome}\n{introduction(page, attempt, palette)}"
+}
+
+pub fn introduction(page: Size, attempt: Attempt, palette: ColorSupport) -> Text {
+  heading = "Pattern {page + 1} of {book.pages.size}: {book.pages[page].title}"
+  advice = book.pages[page].advice
+  "{heading}\n{advice}\n\n{chart(attempt.pattern.tools.dyes)}\n{progress(attempt, palette)}"
+}
+
 // Shows what each of these dyes does to each color that they can make.
 pub fn chart(baths: [Dye]) -> Text {
   var made: List<Color> = [:white]
@@ -58,8 +76,13 @@ pub fn chart(baths: [Dye]) -> Text {
 
 fn label(color: Color) -> Text { "{color.letter} {color.name}" }
 
+// The headline says what has just been done to the cloth.
+pub fn report(headline: Str, attempt: Attempt, palette: ColorSupport) -> Text {
+  "{headline}\n\n{progress(attempt, palette)}"
+}
+
 // The board, and under it how the work stands.
-pub fn progress(attempt: Attempt, palette: ColorSupport) -> Text {
+fn progress(attempt: Attempt, palette: ColorSupport) -> Text {
   "{board.draw(attempt, palette)}\n{verdict(attempt)}"
 }
 
@@ -69,7 +92,7 @@ fn verdict(attempt: Attempt) -> Text {
   par = attempt.pattern.par()
   if cloth.is_finished() {
     praise = if steps <= par { "It can't be done in fewer!" } else { "It can be done in {par}." }
-    return "Finished in {steps} steps. {praise}\n"
+    return "Finished in {counted(steps, "step")}. {praise}\n"
   }
 
   var text = "Steps: {steps} (par {par}). Dyes: {dye_names(attempt.pattern.tools)}.\n"
@@ -85,14 +108,14 @@ fn verdict(attempt: Attempt) -> Text {
 
 // Has a line for each kind of mistake. The board marks every square, so a line only names a few.
 fn ruin_report(ruined: [Square]) -> Text {
-  var report = ""
+  var text = ""
   for (color, target), squares in ruined.group_by(square => (square.color, square.target)) {
     named = squares.first_items(8).map(square => notation.spot_name(square.spot))
     more = if squares.size > named.size { " and {squares.size - named.size} more" } else { "" }
-    report.add("Ruined, as {color.name} can't become {target.name}: {named.join(" ")}{more}\n")
+    text.add("Ruined, as {color.name} can't become {target.name}: {named.join(" ")}{more}\n")
   }
 
-  report + "Type undo to go back a step, or restart.\n"
+  text + "Type undo to go back a step, or restart.\n"
 }
 
 // An example has the first of the pattern's own tools, so that the player can type it.
@@ -116,26 +139,28 @@ pub fn refusal(reason: Refusal, tools: Tools) -> Text {
   }
 }
 
-// The count has no commas, since undo only takes digits.
+pub fn bad_pattern_number() -> Text {
+  "Name a pattern from 1 to {book.pages.size}, as in: play 2\n"
+}
+
+// Takes the steps of a shortest way to finish.
+pub fn hint(steps: [Step]) -> Text {
+  first = steps.first() else return already_finished
+  "It can be finished in {counted(steps.size, "more step")}. Try: {notation.step_text(first)}\n"
+}
+
 pub fn undo_hint(count: Size) -> Text {
-  steps = if count == 1 { "step" } else { "steps" }
-  "Dye doesn't come out. Undo {count} {steps} to save this cloth, or restart.\n"
+  "Dye doesn't come out. Undo {counted(count, "step")} to save this cloth, or restart.\n"
 }
 
 pub fn too_few_steps(taken: Size) -> Text {
-  match taken {
-    0 => "There's no step to take back.\n"
-    1 => "You've only taken 1 step.\n"
-    else => "You've only taken {taken} steps.\n"
-  }
+  if taken == 0 { return "There's no step to take back.\n" }
+  "You've only taken {counted(taken, "step")}.\n"
 }
 
 pub fn too_few_waiting(waiting: Size) -> Text {
-  match waiting {
-    0 => "There's no step to put back.\n"
-    1 => "You can only put back 1 step.\n"
-    else => "You can only put back {waiting} steps.\n"
-  }
+  if waiting == 0 { return "There's no step to put back.\n" }
+  "You can only put back {counted(waiting, "step")}.\n"
 }
 
 fn dye_names(tools: Tools) -> Text { tools.dyes.map(dye => dye.name).join(", ") }
@@ -146,13 +171,17 @@ pub fn steps_taken(attempt: Attempt) -> Text {
 
 pub fn best_finish(attempt: Attempt) -> Text {
   best = attempt.best else return "You haven't finished this pattern yet.\n"
-  "Your best is {best.size} steps (par {attempt.pattern.par()}):\n{numbered(best)}"
+  "Your best is {counted(best.size, "step")} (par {attempt.pattern.par()}):\n{numbered(best)}"
 }
 
 fn numbered(steps: [Step]) -> Text {
   var lines = ""
-  for at, step in steps { lines.add("Step {at + 1}: {notation.step_text(step)}\n") }
+  for at, step in steps { lines.add("{numbered_step(at + 1, step)}\n") }
   lines
+}
+
+pub fn numbered_step(number: Size, step: Step) -> Text {
+  "Step {number}: {notation.step_text(step)}"
 }
 
 // Lists the book's patterns, given the attempt at each.
@@ -173,7 +202,10 @@ fn standing(attempt: Attempt) -> Text {
   if is_under_way { "finished in {best.size}, begun again" } else { "finished in {best.size}" }
 }
 
-pub fn farewell(attempts: [Attempt]) -> Text {
+pub fn offer_next(page: Size) -> Text { "Type next for {book.pages[page].title}.\n" }
+
+// This takes the place of that offer once every pattern has been finished.
+pub fn closing_line(attempts: [Attempt]) -> Text {
   at_par =
     attempts.count(attempt => attempt.best is some(best) and best.size <= attempt.pattern.par())
   "You've made all {attempts.size} patterns, {at_par} of them at par. Well done!\n"
