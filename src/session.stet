@@ -6,7 +6,7 @@ import ./cloth { Step }
 import ./notation { BadStep }
 import ./pattern { Refusal, allows }
 import ./solver
-import ./view
+import ./view { Direction }
 
 // There's an attempt for each page of the book, so turning to another loses no work.
 pub type Session {
@@ -89,12 +89,8 @@ pub fn Session.answer(edit self, line: Str) -> Text? {
     ["look"] => @introduction()
     ["chart"] => view.chart(@attempt().pattern.tools.dyes)
     ["hint"] => @hint()
-    ["undo"] => @undo(1)
-    ["undo", number] if number.parse_size_clamped() is some(count) and count >= 1 => @undo(count)
-    ["undo", ..] => "Name a number of steps, as in: undo 2\n"
-    ["redo"] => @redo(1)
-    ["redo", number] if number.parse_size_clamped() is some(count) and count >= 1 => @redo(count)
-    ["redo", ..] => "Name a number of steps, as in: redo 2\n"
+    ["undo", ..] => @retrace(:undo, words[1..])
+    ["redo", ..] => @retrace(:redo, words[1..])
     ["restart"] => @restart()
     ["steps"] => view.steps_taken(@attempt())
     ["best"] => view.best_finish(@attempt())
@@ -183,16 +179,25 @@ fn Session.hint(self) -> Text {
   view.hint(steps)
 }
 
-fn Session.undo(edit self, count: Size) -> Text {
-  undone = @attempt().undo(count) else return view.too_few_steps(@attempt().steps().size)
-  [step] = undone else return @report("Took back {count} steps.")
-  @report("Took back: {notation.step_text(step)}")
+// Answers undo or redo, given the words that come after it.
+fn Session.retrace(edit self, direction: Direction, words: [Str]) -> Text {
+  count = read_count(words) else return view.bad_count(direction)
+  (available, moved) = match direction {
+    :undo => (@attempt().steps().size, @attempt().undo(count))
+    :redo => (@attempt().waiting().size, @attempt().redo(count))
+  }
+
+  steps = moved else return view.too_few_steps(direction, available)
+  @report(view.retraced(direction, steps))
 }
 
-fn Session.redo(edit self, count: Size) -> Text {
-  redone = @attempt().redo(count) else return view.too_few_waiting(@attempt().waiting().size)
-  [step] = redone else return @report("Put back {count} steps.")
-  @report("Put back: {notation.step_text(step)}")
+// Without a number, the count is 1. One that's too large for a Size is still just too many steps.
+fn read_count(words: [Str]) -> Size? {
+  match words {
+    [] => 1
+    [number] if number.parse_size_clamped() is some(count) and count >= 1 => count
+    else => none
+  }
 }
 
 fn Session.restart(edit self) -> Text {

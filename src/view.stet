@@ -153,14 +153,25 @@ pub fn undo_hint(count: Size) -> Text {
   "Dye doesn't come out. Undo {counted(count, "step")} to save this cloth, or restart.\n"
 }
 
-pub fn too_few_steps(taken: Size) -> Text {
-  if taken == 0 { return "There's no step to take back.\n" }
-  "You've only taken {counted(taken, "step")}.\n"
+// The two ways to move through a cloth's steps, and the words that differ between them.
+pub table Direction | verb: Str   | past_tense: Str | limit: Str {
+  undo              | "take back" | "Took back"     | "You've only taken"
+  redo              | "put back"  | "Put back"      | "You can only put back"
 }
 
-pub fn too_few_waiting(waiting: Size) -> Text {
-  if waiting == 0 { return "There's no step to put back.\n" }
-  "You can only put back {counted(waiting, "step")}.\n"
+// The headline for the steps that an undo or a redo has moved.
+pub fn retraced(direction: Direction, steps: [Step]) -> Text {
+  [step] = steps else return "{direction.past_tense} {counted(steps.size, "step")}."
+  "{direction.past_tense}: {notation.step_text(step)}"
+}
+
+pub fn bad_count(direction: Direction) -> Text {
+  "Name a number of steps, as in: {direction.name} 2\n"
+}
+
+pub fn too_few_steps(direction: Direction, available: Size) -> Text {
+  if available == 0 { return "There's no step to {direction.verb}.\n" }
+  "{direction.limit} {counted(available, "step")}.\n"
 }
 
 fn dye_names(tools: Tools) -> Text { tools.dyes.map(dye => dye.name).join(", ") }
