@@ -65,6 +65,12 @@ pub fn Attempt.take_step(edit self, step: Step) {
   claim if (old self).could_be_played() and not (old @cloth).is_finished() { @could_be_played() }
 
   if @pattern.tools.refusal(@pattern.blank, step) is some(reason) { fail reason }
+  @take_allowed(step)
+}
+
+fn Attempt.take_allowed(edit self, step: Step) {
+  proved require allows(@pattern.tools, @pattern.blank, step)
+
   @history.truncate(@taken)
   @history.push(step)
   @advance()

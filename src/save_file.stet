@@ -41,7 +41,7 @@ pub fn open(take path: Path, palette: ColorSupport) -> (SaveFile, Session) {
   lock = take_lock(path) catch e { fail failure(:use, path, e) }
   found = file_changes.snapshot(path) catch e { fail failure(:read, path, e) }
   game = save_format.decode((found.bytes else []).utf8_lossy(), palette) catch bad {
-    fail Failure { message: "{path.display()}, line {bad.number}: {bad.reason()}" }
+    fail Failure { message: "{path.display()}, line {bad.line_number}: {bad.reason()}" }
   }
 
   saved = save_format.encode(game)

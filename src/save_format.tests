@@ -7,7 +7,7 @@ const unknown_form = `Expected "open N", "best N: STEPS", "cloth N: STEPS" or "r
 fn decode_lines(lines: [Str]) -> Session { decode("wax-before-dye 1\n{lines.join("\n")}") }
 
 fn refusal(text: Str) -> Text {
-  _ = decode(text) catch e { return "{e.number}: {e.reason()}" }
+  _ = decode(text) catch e { return "{e.line_number}: {e.reason()}" }
   "accepted"
 }
 
@@ -214,7 +214,7 @@ test "a damaged save is refused at one of its lines, or is a game that saves and
   from = Int(at) % saved.size
   damaged = "{saved[..from]}{inserted}{saved[min(from + removed % 8, saved.size)..]}"
   game = decode(damaged) catch e {
-    expect not damaged.lines()[e.number - 1].is_blank()
+    expect not damaged.lines()[e.line_number - 1].is_blank()
     return
   }
 

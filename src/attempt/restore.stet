@@ -4,6 +4,17 @@ part of attempt
 // Why saved steps couldn't have come from playing. Steps are numbered from 1.
 pub type Unplayable = refused(Size, Refusal) | after_the_finish(Size) | unfinished
 
+// Checks saved steps against the pattern alone, whatever is on its cloth.
+pub fn Attempt.check_allowed(self, steps: [Step]) {
+  for at, step in steps { @check_step(at + 1, step) }
+}
+
+fn Attempt.check_step(self, step_number: Size, step: Step) {
+  if @pattern.tools.refusal(@pattern.blank, step) is some(refusal) {
+    fail Unplayable.refused(step_number, refusal)
+  }
+}
+
 // Plays the steps on from this start, as a player would have had to.
 fn replay(take start: Attempt, steps: [Step]) -> Attempt {
   spec was = (old start)
@@ -26,7 +37,8 @@ fn replay(take start: Attempt, steps: [Step]) -> Attempt {
     }
 
     if attempt.cloth.is_finished() { fail Unplayable.after_the_finish(at + 1) }
-    attempt.take_step(step) catch refusal { fail Unplayable.refused(at + 1, refusal) }
+    attempt.check_step(at + 1, step)
+    attempt.take_allowed(step)
   }
 
   attempt
