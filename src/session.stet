@@ -170,7 +170,7 @@ fn Session.take_step(edit self, words: [Str]) -> Text {
   if @attempt().cloth.is_finished() { return view.already_finished }
 
   @attempt().take_step(step)
-  @report(view.numbered_step(@attempt().steps().size, step))
+  @report(view.step_headline(@attempt().steps().size, step))
 }
 
 fn Session.hint(self) -> Text {
@@ -188,7 +188,7 @@ fn Session.retrace(edit self, direction: Direction, words: [Str]) -> Text {
   }
 
   steps = moved else return view.too_few_steps(direction, available)
-  @report(view.retraced(direction, steps))
+  @report(view.retrace_headline(direction, steps))
 }
 
 // Without a number, the count is 1. One that's too large for a Size is still just too many steps.
@@ -202,7 +202,7 @@ fn read_count(words: [Str]) -> Size? {
 
 fn Session.restart(edit self) -> Text {
   _ = @attempt().undo(@attempt().steps().size)
-  @report(view.restarted)
+  @report(view.restart_headline)
 }
 
 fn Session.report(self, headline: Str) -> Text {

@@ -41,8 +41,13 @@ pub const help = """
 
   """
 
-pub const restarted = "Here's a fresh cloth."
 pub const already_finished = "This cloth is finished. Type next, or restart to try it again.\n"
+
+// The two ways to move through a cloth's steps, and the words that differ between them.
+pub table Direction | verb: Str   | past_tense: Str | limit: Str {
+  undo              | "take back" | "Took back"     | "You've only taken"
+  redo              | "put back"  | "Put back"      | "You can only put back"
+}
 
 // The count has no commas, so that a player can type it after undo or redo.
 fn counted(count: Size, noun: Str) -> Text {
@@ -75,6 +80,17 @@ pub fn chart(baths: [Dye]) -> Text {
 }
 
 fn label(color: Color) -> Text { "{color.letter} {color.name}" }
+
+pub fn step_headline(number: Size, step: Step) -> Text {
+  "Step {number}: {notation.step_text(step)}"
+}
+
+pub fn retrace_headline(direction: Direction, steps: [Step]) -> Text {
+  [step] = steps else return "{direction.past_tense} {counted(steps.size, "step")}."
+  "{direction.past_tense}: {notation.step_text(step)}"
+}
+
+pub const restart_headline = "Here's a fresh cloth."
 
 // The headline says what has just been done to the cloth.
 pub fn report(headline: Str, attempt: Attempt, palette: ColorSupport) -> Text {
@@ -153,18 +169,6 @@ pub fn undo_hint(count: Size) -> Text {
   "Dye doesn't come out. Undo {counted(count, "step")} to save this cloth, or restart.\n"
 }
 
-// The two ways to move through a cloth's steps, and the words that differ between them.
-pub table Direction | verb: Str   | past_tense: Str | limit: Str {
-  undo              | "take back" | "Took back"     | "You've only taken"
-  redo              | "put back"  | "Put back"      | "You can only put back"
-}
-
-// The headline for the steps that an undo or a redo has moved.
-pub fn retraced(direction: Direction, steps: [Step]) -> Text {
-  [step] = steps else return "{direction.past_tense} {counted(steps.size, "step")}."
-  "{direction.past_tense}: {notation.step_text(step)}"
-}
-
 pub fn bad_count(direction: Direction) -> Text {
   "Name a number of steps, as in: {direction.name} 2\n"
 }
@@ -187,12 +191,8 @@ pub fn best_finish(attempt: Attempt) -> Text {
 
 fn numbered(steps: [Step]) -> Text {
   var lines = ""
-  for at, step in steps { lines.add("{numbered_step(at + 1, step)}\n") }
+  for at, step in steps { lines.add("Step {at + 1}: {notation.step_text(step)}\n") }
   lines
-}
-
-pub fn numbered_step(number: Size, step: Step) -> Text {
-  "Step {number}: {notation.step_text(step)}"
 }
 
 // Lists the book's patterns, given the attempt at each.
