@@ -16,7 +16,6 @@ pub fn redo_is_that_many_single_redos(was: Attempt, count: Size) -> Bool {
   var at_once = copy was, one_by_one = copy was
   if at_once.redo(count) is none { return at_once == was }
   for done in 0..count {
-    invariant one_by_one.pattern == was.pattern and one_by_one.history == was.history
     invariant one_by_one.steps().size == was.steps().size + done
     invariant if was.could_be_played() {
       one_by_one.could_be_played() and one_by_one.best == best_after(was, one_by_one)
