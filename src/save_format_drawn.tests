@@ -69,6 +69,12 @@ fn steps_given(lines: [SavedLine], label: Label, page: Int) -> List<Text> {
   lines.filter(line => line.label == label and line.page == page).flat_map(line => line.typed())
 }
 
+// Returns none if the file is accepted.
+fn blamed_line(text: Str) -> Size? {
+  _ = save_format.decode(text) catch bad { return bad.line_number }
+  none
+}
+
 type BestOrClothLine = SavedLine where it.label is not :redo and not it.is_mistyped
 
 test "a file is read as if it were played, or refused at its first line that couldn't be" (
@@ -78,9 +84,7 @@ test "a file is read as if it were played, or refused at its first line that cou
   var lines = List<SavedLine>()
   for line in drawn {
     if line.is_wrong(lines) {
-      expect save_format.decode(
-        file_of(lines) + line.text() + "rubbish"
-      ) fails save_format.BadLine { line_number, .. } and line_number == lines.size + 2
+      expect blamed_line(file_of(lines) + line.text() + "rubbish") == lines.size + 2
     } else {
       lines.push(line)
     }
@@ -118,16 +122,11 @@ test "a redo line is read just when its steps could be typed next, and redo then
   text = "wax-before-dye 1\n{lines}\nopen {page + 1}\n"
   if taken == steps.size or not could_be_saved(page, steps, false) {
     redo_number = if is_redo_first { 2 } else { 3 }
-    expect save_format.decode(text) fails save_format.BadLine { line_number, .. }
-      and line_number == redo_number
+    expect blamed_line(text) == redo_number
 
     is_only_too_long =
       taken < steps.size and steps[taken..].all(step => could_be_saved(page, [step], false))
-    expect save_format.decode(text + "rubbish") fails save_format.BadLine {
-      line_number: blamed,
-      ..,
-    } and blamed == if is_only_too_long { 5 } else { redo_number }
-
+    expect blamed_line(text + "rubbish") == if is_only_too_long { 5 } else { redo_number }
     return
   }
 
@@ -164,8 +163,7 @@ test "a refusal names the first line that's wrong in itself, or else a redo past
       return
     }
 
-    expect save_format.decode(text) fails save_format.BadLine { line_number, .. }
-      and line_number == blamed + 2
+    expect blamed_line(text) == blamed + 2
     _ = lines.remove(blamed)
   }
 }
